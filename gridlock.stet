@@ -2,4 +2,4 @@
 
 pub module
 
-part network, routes
+part network, routes, waits
