@@ -2,4 +2,4 @@
 
 pub module
 
-part network, routes, waits
+part network, routes, waits, safety, cycles, check
