@@ -17,16 +17,36 @@ pub fn Network.check(self, routes: [Route]) -> Verdict fails BadRoute {
   claim if succeeds and result is :circle(circle) { circle.is_made_by(routes) }
 
   @validate(routes)
-  match order_channels(wait_graph(routes)) {
+  waits = wait_graph(routes)
+  match order_channels(waits) {
     :ranked(ranks) => {
       proof ranked_routes_are_safe(routes, channel => ranks.get(channel) else 0)
       :safe
     }
-    :cycle(channels) => {
+    :cycle(cycle) => {
+      channels = shorten(cycle, waits)
       prove is_circle(channels, routes)
       :circle(explain(channels, routes))
     }
   }
+}
+
+// Writes a line for each step of a circle that was found in this network.
+pub fn Network.describe(self, circle: Circle) -> Text {
+  circle.steps
+    .map(step => {
+      (held, wanted) = (@name(step.wait.held), @name(step.wait.wanted))
+      noun = if step.routes.size == 1 { "route" } else { "routes" }
+      "{held} waits on {wanted}: {noun} {step.routes.map(number => "{number}").join(", ")}"
+    })
+    .join("\n")
+}
+
+fn Network.name(self, channel: Channel) -> Text {
+  require channel.link < @links.size
+
+  link = @links[channel.link]
+  "{link.from}->{link.to} (link {channel.link}, lane {channel.lane})"
 }
 
 fn explain(channels: [Channel], routes: [Route]) -> Circle {

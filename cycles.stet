@@ -49,6 +49,61 @@ fn order_channels(waits: Set<Wait>) -> Ordering {
   :ranked(ranks)
 }
 
+// A channel that a breadth-first search has reached, and the position of the visit it came from.
+type Visit { channel: Channel, parent: Size }
+
+// A depth-first search can wander over the whole network before its cycle closes. This returns a
+// shortest cycle through the same first channel, which is easier to read.
+fn shorten(cycle: [Channel], waits: Set<Wait>) -> List<Channel> {
+  proved require is_cycle(cycle, waits)
+  claim is_cycle(result, waits)
+
+  start = cycle[0]
+  lists = wanted_by_held(waits)
+  var visits: List<Visit> = [Visit { channel: start, parent: 0 }], seen = Set.of([start])
+  var at: Size = 0
+  while at < visits.size {
+    invariant is_tree(visits, waits) and visits[0].channel == start
+
+    held = visits[at].channel
+    if waits.has(Wait { held, wanted: start }) { return chain_to(at, visits, waits) }
+    if lists.get(held) is some(list) {
+      for wanted in list {
+        invariant is_tree(visits, waits) and visits[0].channel == start
+        invariant at < visits.size and visits[at].channel == held
+
+        if seen.add(wanted) { visits.push(Visit { channel: wanted, parent: at }) }
+      }
+    }
+
+    at += 1
+  }
+
+  panic("a search from a channel of a cycle gets back to it")
+}
+
+fn chain_to(end: Size, visits: [Visit], waits: Set<Wait>) -> List<Channel> {
+  proved require end < visits.size and is_tree(visits, waits)
+  claim is_chain(result, waits)
+  claim result.first() == visits[0].channel and result.last() == visits[end].channel
+
+  var at = end, backward: List<Channel> = [visits[end].channel]
+  while at > 0 {
+    invariant at < visits.size
+    invariant backward.first() == visits[end].channel and backward.last() == visits[at].channel
+    invariant every i in 1..backward.size {
+      waits.has(Wait { held: backward[i], wanted: backward[i - 1] })
+    }
+
+    decreases at
+
+    at = visits[at].parent
+    backward.push(visits[at].channel)
+  }
+
+  backward.reversed()
+}
+
 // Lists the channels that each channel waits on.
 fn wanted_by_held(waits: Set<Wait>) -> Map<Channel, List<Channel>> {
   claim has_only(result, waits)
@@ -85,6 +140,14 @@ spec fn is_sound(
     and every wait in waits {
       if ranks.has(wait.held) { is_ranked(wait, ranks) }
     }
+}
+
+// Each visit but the first is to a channel that an earlier one waits on.
+spec fn is_tree(visits: [Visit], waits: Set<Wait>) -> Bool {
+  visits.size > 0 and every i in 1..visits.size {
+    visits[i].parent < i
+      and waits.has(Wait { held: visits[visits[i].parent].channel, wanted: visits[i].channel })
+  }
 }
 
 // Each channel waits on the next.

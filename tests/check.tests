@@ -54,3 +54,20 @@ test "routes are safe just if their packets can't jam" (walks: List<Walk>) {
     :circle(circle) => expect can_jam(circle.steps.map(step => routes[step.routes[0]]))
   }
 }
+
+test "the circle that's shown takes no detour" {
+  network = complete()
+  routes = [network.route([0, 1, 0, 1]), network.route([0, 1, 2, 3, 0, 1])]
+  circle = circle_of(network.check(each(routes, [routes[1], routes[0]])))
+  expect circle.steps.map(step => step.wait.held.link) == [1, 4]
+}
+
+test "a circle is described by its nodes, links, lanes and routes" {
+  network = one_way_ring(3)
+  routes = [network.route([0, 1, 2, 0], lane: 1), network.route([1, 2, 0, 1], lane: 1)]
+  expect network.describe(circle_of(network.check(routes))) == """
+    0->1 (link 0, lane 1) waits on 1->2 (link 1, lane 1): route 0
+    1->2 (link 1, lane 1) waits on 2->0 (link 2, lane 1): routes 0, 1
+    2->0 (link 2, lane 1) waits on 0->1 (link 0, lane 1): route 1
+    """
+}
