@@ -1,0 +1,87 @@
+// Forwarding tables, in which each node only knows the next channel toward a destination.
+
+part of gridlock
+
+// The key of a forwarding table, whose value is the channel that the node sends the packet on.
+pub data Entry { node: Size, destination: Size }
+
+// A packet that sets out by this entry never arrives.
+pub data BadEntry { entry: Entry, fault: Fault }
+
+// `no_entry` and `wrong_link` hold the node where the packet is stuck.
+pub type Fault = unknown_node | no_entry(Size) | wrong_link(Size) | endless
+
+BadEntry is Shown {
+  fn text(self) -> Text {
+    reason = match @fault {
+      :unknown_node => "node {@entry.node} doesn't exist"
+      :no_entry(node) => "node {node} has no entry for it"
+      :wrong_link(node) => "node {node} sends it on a link that doesn't start there"
+      :endless => "it goes round in a loop"
+    }
+
+    "a packet from node {@entry.node} never reaches node {@entry.destination}: {reason}"
+  }
+}
+
+// Returns a route for each entry, in the table's order, by following the table from its node to its
+// destination. A packet stops when it arrives, so a node's entry for itself gives an empty route.
+pub fn Network.follow(self, table: Map<Entry, Channel>) -> List<Route> fails BadEntry {
+  claim if succeeds {
+    result.size == table.size
+      and every i, entry in table.keys() { @is_traced(result[i], entry, table) }
+  }
+
+  table.keys().map(entry => @follow_entry(entry, table))
+}
+
+fn Network.follow_entry(self, entry: Entry, table: Map<Entry, Channel>) -> Route fails BadEntry {
+  claim if succeeds { @is_traced(result, entry, table) }
+
+  if entry.node >= @node_count { fail BadEntry { entry, fault: :unknown_node } }
+  var route = Route { from: entry.node, to: entry.node, channels: [] }
+  while route.to != entry.destination {
+    invariant route.from == entry.node and @has_path(route)
+    invariant @obeys_table(route, entry.destination, table)
+    decreases table.size - route.channels.size
+
+    node = route.to
+    channel = table.get(Entry { ..entry, node })
+      else fail BadEntry { entry, fault: :no_entry(node) }
+    if @links.get(channel.link)?.from != node { fail BadEntry { entry, fault: :wrong_link(node) } }
+
+    // A packet that needs more hops than there are entries has used one of them twice.
+    if route.channels.size >= table.size { fail BadEntry { entry, fault: :endless } }
+    route.channels.push(channel)
+    route.to = @links[channel.link].to
+  }
+
+  route
+}
+
+// The route is the whole journey of a packet that sets out by this entry.
+pub spec fn Network.is_traced(
+  self,
+  route: Route,
+  entry: Entry,
+  table: Map<Entry, Channel>,
+) -> Bool {
+  route.from == entry.node
+    and route.to == entry.destination
+    and @has_path(route)
+    and @obeys_table(route, entry.destination, table)
+}
+
+// Each hop starts short of the destination, and takes the channel that the table gives there.
+pub spec fn Network.obeys_table(
+  self,
+  route: Route,
+  destination: Size,
+  table: Map<Entry, Channel>,
+) -> Bool {
+  every channel in route.channels {
+    @links.get(channel.link) is some(link)
+      and link.from != destination
+      and table.get(Entry { node: link.from, destination }) == channel
+  }
+}
