@@ -1,10 +1,14 @@
 // Networks and routes that several test files use.
 
-import gridlock { Channel, Circle, Link, Network, Route, Verdict }
+import gridlock { Channel, Circle, Link, Network, Route, Verdict, two_way }
 
 // Link i leads from node i to the next.
 pub fn one_way_ring(size: Size) -> Network {
   Network(size, List.filled_by(size, i => Link { from: i, to: (i + 1) % size }))
+}
+
+pub fn ring(size: Size) -> Network {
+  Network(size, two_way(List.filled_by(size, i => (i, (i + 1) % size))))
 }
 
 // Returns a route of this many hops from each node of a one-way ring.
