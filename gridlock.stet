@@ -2,4 +2,4 @@
 
 pub module
 
-part network, routes, tables, waits, safety, cycles, check, up_down
+part network, routes, tables, waits, safety, cycles, check, up_down, rebuild

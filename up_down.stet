@@ -7,12 +7,15 @@ pub type UpDown {
   pub readonly root: Size,
   // Each node's place in a breadth-first search from the root. A lower place is higher up.
   places: List<Size>,
+  // The number of every link, from those that start at the root to those that start lowest down.
+  top_down: List<Size>,
 }
   claim @places.size == @network.node_count and @root < @places.size and @places[@root] == 0
   // Each other node has a parent above it, which it's joined to in both directions.
   claim every node, place in @places {
     node == @root or any parent, above in @places { above < place and @network.joins(parent, node) }
   }
+  claim is_top_down(@top_down, @network.links, @places)
 
 // No path of two-way links leads from the root to this node.
 pub data NotConnected { node: Size }
@@ -38,7 +41,9 @@ pub fn UpDown.new(take network: Network, root: Size) -> UpDown fails UnknownNode
     places.push(place else fail NotConnected { node })
   }
 
-  UpDown { network, root, places }
+  var top_down = List<Size>.filled_by(network.links.size, link => link)
+  top_down.sort_by(link => places[network.links[link].from])
+  UpDown { network, root, places, top_down }
 }
 
 // Whether the link leads up, to a node that's nearer the root, or as near and found earlier.
@@ -165,6 +170,16 @@ spec fn UpDown.rank(self, link: Size) -> Int {
   if link >= @network.links.size { return 0 }
   place = @places[@network.links[link].from]
   if @climbs(link) { place } else if @descends(link) { -1 - place } else { 0 }
+}
+
+spec fn is_top_down(numbers: [Size], links: [Link], places: [Size]) -> Bool {
+  (every number in numbers { number < links.size and links[number].from < places.size })
+    and (every number in 0..links.size { numbers.has(number) })
+    and every j in 0..numbers.size {
+      every i in 0..j {
+        places[links[numbers[i]].from] <= places[links[numbers[j]].from]
+      }
+    }
 }
 
 // The places are the positions in the queue.

@@ -1,0 +1,192 @@
+// Builds routes that climb toward the root and then descend, but never climb again.
+
+part of gridlock
+
+// Returns a route in lane 0 for each ordered pair of different nodes, by destination and then by
+// source.
+pub fn UpDown.routes(self) -> List<Route> {
+  claim is_safe(result)
+  claim every route in result { @allows(route) }
+  claim every to in 0..@network.node_count { @all_reach(to, result) }
+
+  var routes = List<Route>()
+  for destination in 0..@network.node_count {
+    invariant every route in routes { @allows(route) }
+    invariant every to in 0..destination { @all_reach(to, routes) }
+
+    var arriving = @routes_to(destination)
+    _ = arriving.remove(destination)
+    prove @all_reach(destination, arriving)
+    routes.append(arriving)
+  }
+
+  proof allowed_routes_are_safe(self, routes)
+  routes
+}
+
+// Returns each node's route to one destination, in lane 0. The destination's own is empty.
+pub fn UpDown.routes_to(self, destination: Size) -> List<Route> {
+  require destination < @network.node_count
+  claim result.size == @network.node_count
+  claim every source, route in result {
+    route.from == source and route.to == destination and @allows(route)
+  }
+
+  var best = @descents_to(destination)
+  proof root_has_route(self, best, destination)
+  @add_climbs(edit best, destination)
+  prove every node in 0..best.size { best[node] is not none } by {
+    node_has_route(self, best, node)
+  }
+
+  var routes = List<Route>()
+  for route in take best {
+    routes.push(route else panic("each node can climb to the root, and the root can descend"))
+  }
+
+  routes
+}
+
+// Returns each node's shortest route that only descends, if it has one. It works from the bottom
+// up, so the routes of the nodes below a link are final by the time that it's tried.
+fn UpDown.descents_to(self, destination: Size) -> List<Route?> {
+  proved require destination < @network.node_count
+  claim @are_routes_to(result, destination) and @only_descend(result)
+  claim result[destination] is some(route) and route.channels.is_empty()
+  claim every link in 0..@network.links.size {
+    if @descends(link) { @is_no_shortcut(link, result) }
+  }
+
+  var best = List<Route?>.filled(@network.node_count, none)
+  best[destination] = Route { from: destination, to: destination, channels: [] }
+  for at, link in reverse @top_down {
+    invariant @are_routes_to(best, destination) and @only_descend(best)
+    invariant best[destination] is some(route) and route.channels.is_empty()
+    invariant every i in at..@top_down.size {
+      if @descends(@top_down[i]) { @is_no_shortcut(@top_down[i], best) }
+    }
+
+    if @descends(link) { @try_first_hop(link, edit best, destination) }
+  }
+
+  best
+}
+
+// Lets each route begin by climbing, wherever that's shorter. It works from the top down, so the
+// routes of the nodes above a link are final by the time that it's tried.
+fn UpDown.add_climbs(self, edit best: List<Route?>, destination: Size) {
+  proved require @are_routes_to(best, destination)
+  claim @are_routes_to(best, destination) and none_is_longer(best, old best)
+  claim every link in 0..@network.links.size {
+    if @climbs(link) { @is_no_shortcut(link, best) }
+  }
+
+  for at, link in @top_down {
+    invariant @are_routes_to(best, destination) and none_is_longer(best, old best)
+    invariant every i in 0..at {
+      if @climbs(@top_down[i]) { @is_no_shortcut(@top_down[i], best) }
+    }
+
+    if @climbs(link) { @try_first_hop(link, edit best, destination) }
+  }
+}
+
+// Routes the node at the start of the link through the node at its end, if that's shorter.
+fn UpDown.try_first_hop(self, link: Size, edit best: List<Route?>, destination: Size) {
+  proved require link < @network.links.size and @are_routes_to(best, destination)
+  proved require @climbs(link) or (@descends(link) and @only_descend(best))
+  claim @are_routes_to(best, destination) and none_is_longer(best, old best)
+  claim if @descends(link) { @only_descend(best) }
+  claim @is_no_shortcut(link, best)
+  claim every node in 0..best.size {
+    node == @network.links[link].from or best[node] == (old best)[node]
+  }
+
+  Link { from, to } = @network.links[link]
+  rest = best[to] else return
+  if best[from] is some(known) and known.channels.size <= rest.channels.size + 1 { return }
+  best[from] = Route { from, to: destination, channels: [Channel { link }] + rest.channels }
+}
+
+// Each other node has a route to this one.
+pub spec fn UpDown.all_reach(self, to: Int, routes: [Route]) -> Bool {
+  every from in 0..@network.node_count {
+    from == to or any route in routes { route.from == from and route.to == to }
+  }
+}
+
+spec fn UpDown.are_routes_to(self, best: [Route?], destination: Size) -> Bool {
+  best.size == @network.node_count and every node, found in best {
+    if found is some(route) {
+      route.from == node and route.to == destination and @allows(route)
+    }
+  }
+}
+
+spec fn UpDown.only_descend(self, best: [Route?]) -> Bool {
+  every found in best {
+    if found is some(route) {
+      every channel in route.channels {
+        channel.link < @network.links.size and @descends(channel.link)
+      }
+    }
+  }
+}
+
+// Starting with this link wouldn't give its node a shorter route, or its first.
+spec fn UpDown.is_no_shortcut(self, link: Int, best: [Route?]) -> Bool {
+  require 0 <= link < @network.links.size, best.size == @network.node_count
+
+  if best[@network.links[link].to] is some(rest) {
+    is_within(best[@network.links[link].from], rest.channels.size + 1)
+  } else {
+    true
+  }
+}
+
+spec fn none_is_longer(now: [Route?], before: [Route?]) -> Bool {
+  now.size == before.size and every node, found in before {
+    if found is some(route) { is_within(now[node], route.channels.size) }
+  }
+}
+
+spec fn is_within(found: Route?, hops: Int) -> Bool {
+  found is some(route) and route.channels.size <= hops
+}
+
+// If a node has a route that descends, then so has its parent, and so on up to the root.
+proof fn root_has_route(up_down: UpDown, descents: [Route?], node: Size) {
+  require node < descents.size == up_down.network.node_count, descents[node] is not none
+  require every link in 0..up_down.network.links.size {
+    if up_down.descends(link) { up_down.is_no_shortcut(link, descents) }
+  }
+
+  claim descents[up_down.root] is not none
+  decreases up_down.places[node]
+
+  if node != up_down.root { root_has_route(up_down, descents, up_down.parent(node)) }
+}
+
+// If the root has a route, then so have its children, and so on down to every node.
+proof fn node_has_route(up_down: UpDown, best: [Route?], node: Size) {
+  require node < best.size == up_down.network.node_count, best[up_down.root] is not none
+  require every link in 0..up_down.network.links.size {
+    if up_down.climbs(link) { up_down.is_no_shortcut(link, best) }
+  }
+
+  claim best[node] is not none
+  decreases up_down.places[node]
+
+  if node != up_down.root { node_has_route(up_down, best, up_down.parent(node)) }
+}
+
+spec fn UpDown.parent(self, node: Size) -> Int {
+  require node < @places.size, node != @root
+  claim 0 <= result < @places.size
+    and @places[result] < @places[node]
+    and @network.joins(result, node)
+
+  range_list(0, @places.size)
+      .first_where(other => @places[other] < @places[node] and @network.joins(other, node))
+    else 0
+}
