@@ -3,15 +3,15 @@
 part of gridlock
 
 // Returns a route in lane 0 for each ordered pair of different nodes, by destination and then by
-// source.
+// source. Each is as short as the banned turns allow.
 pub fn UpDown.routes(self) -> List<Route> {
   claim is_safe(result)
-  claim every route in result { @allows(route) }
+  claim every route in result { @allows(route) and @is_shortest(route) }
   claim every to in 0..@network.node_count { @all_reach(to, result) }
 
   var routes = List<Route>()
   for destination in 0..@network.node_count {
-    invariant every route in routes { @allows(route) }
+    invariant every route in routes { @allows(route) and @is_shortest(route) }
     invariant every to in 0..destination { @all_reach(to, routes) }
 
     var arriving = @routes_to(destination)
@@ -32,11 +32,26 @@ pub fn UpDown.routes_to(self, destination: Size) -> List<Route> {
     route.from == source and route.to == destination and @allows(route)
   }
 
+  claim every route in result { @is_shortest(route) }
+
   var best = @descents_to(destination)
+  spec descents = best
   proof root_has_route(self, best, destination)
   @add_climbs(edit best, destination)
   prove every node in 0..best.size { best[node] is not none } by {
     node_has_route(self, best, node)
+  }
+
+  prove every found in best {
+    if found is some(route) { @is_shortest(route) }
+  } by {
+    prove every other: Route {
+      if @allows(other) and other.to == destination {
+        is_within(best[other.from], other.channels.size)
+      }
+    } by {
+      no_route_is_shorter(self, descents, best, other, 0)
+    }
   }
 
   var routes = List<Route>()
@@ -115,6 +130,15 @@ pub spec fn UpDown.all_reach(self, to: Int, routes: [Route]) -> Bool {
   }
 }
 
+// No allowed route between the same two nodes has fewer hops.
+pub spec fn UpDown.is_shortest(self, route: Route) -> Bool {
+  every other: Route {
+    if @allows(other) and other.from == route.from and other.to == route.to {
+      route.channels.size <= other.channels.size
+    }
+  }
+}
+
 spec fn UpDown.are_routes_to(self, best: [Route?], destination: Size) -> Bool {
   best.size == @network.node_count and every node, found in best {
     if found is some(route) {
@@ -178,6 +202,49 @@ proof fn node_has_route(up_down: UpDown, best: [Route?], node: Size) {
   decreases up_down.places[node]
 
   if node != up_down.root { node_has_route(up_down, best, up_down.parent(node)) }
+}
+
+// Working back from the end of any allowed route, the best route from each of its nodes is no
+// longer than the hops that it has left.
+proof fn no_route_is_shorter(
+  up_down: UpDown,
+  descents: [Route?],
+  best: [Route?],
+  other: Route,
+  hop: Size,
+) {
+  require up_down.allows(other), hop <= other.channels.size
+  require descents.size == up_down.network.node_count, none_is_longer(best, descents)
+  require is_within(descents[other.to], 0)
+  require every link in 0..up_down.network.links.size {
+    (if up_down.descends(link) { up_down.is_no_shortcut(link, descents) })
+      and if up_down.climbs(link) { up_down.is_no_shortcut(link, best) }
+  }
+
+  spec node = up_down.network.node_after(other, hop)
+  spec left = other.channels.size - hop
+
+  claim is_within(best[node], left)
+  claim if left == 0 or not up_down.climbs(other.channels[hop].link) {
+    is_within(descents[node], left)
+  }
+
+  decreases other.channels.size - hop
+
+  if hop < other.channels.size {
+    no_route_is_shorter(up_down, descents, best, other, hop + 1)
+    link = other.channels[hop].link
+    next = up_down.network.node_after(other, hop + 1)
+    prove up_down.network.links[link].from == node and up_down.network.links[link].to == next
+    if up_down.climbs(link) {
+      prove up_down.is_no_shortcut(link, best)
+    } else {
+      prove left == 1 or up_down.descends(other.channels[hop + 1].link)
+      prove is_within(descents[next], left - 1)
+      prove node == next or up_down.is_no_shortcut(link, descents)
+      prove is_within(descents[node], left)
+    }
+  }
 }
 
 spec fn UpDown.parent(self, node: Size) -> Int {

@@ -11,6 +11,10 @@ pub type UpDown {
   top_down: List<Size>,
 }
   claim @places.size == @network.node_count and @root < @places.size and @places[@root] == 0
+  // There are no ties, so a link between two different nodes either climbs or descends.
+  claim every a in 0..@places.size {
+    every b in 0..a { @places[a] != @places[b] }
+  }
   // Each other node has a parent above it, which it's joined to in both directions.
   claim every node, place in @places {
     node == @root or any parent, above in @places { above < place and @network.joins(parent, node) }
@@ -71,6 +75,10 @@ pub fn UpDown.bans(self, first: Size, second: Size) -> Bool {
 fn search_from(root: Size, network: Network) -> List<Size?> {
   proved require root < network.node_count
   claim result.size == network.node_count and result[root] == 0
+  claim every a in 0..result.size {
+    every b in 0..a { result[a] is none or result[a] != result[b] }
+  }
+
   claim has_parents(result, root, network) and is_closed(result, network)
 
   neighbors = two_way_neighbors(network)

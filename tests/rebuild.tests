@@ -80,3 +80,17 @@ test "so does a larger one, even with doubled links and loops" (
   for (a, b) in extra { pairs.push((a, b)) }
   expect_good_routes(Network(10, two_way(pairs + tree)), root)
 }
+
+test "a route crosses between branches when that's shorter than going by the root" {
+  network = Network(5, two_way([(0, 1), (0, 2), (1, 3), (2, 4), (3, 4)]))
+  up_down = UpDown(network, 0)
+  expect nodes_of(up_down.routes_to(4)[3], network) == [3, 4]
+  expect nodes_of(up_down.routes_to(1)[4], network) == [4, 3, 1]
+}
+
+test "a route climbs when that is shorter than only descending" {
+  // Nodes 1 to 5 form a chain, and each has a link to the root.
+  spokes = List<(Size, Size)>.filled_by(5, i => (0, i + 1))
+  network = Network(6, two_way(spokes + [(1, 2), (2, 3), (3, 4), (4, 5)]))
+  expect nodes_of(UpDown(network, 0).routes_to(5)[1], network) == [1, 0, 5]
+}
