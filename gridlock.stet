@@ -2,4 +2,6 @@
 
 pub module
 
-part network, routes, tables, waits, safety, cycles, check, up_down, rebuild
+part network, routes, tables, waits, safety, cycles, check, up_down, rebuild, lanes
+
+import ./acyclic { AcyclicGraph }
