@@ -1,0 +1,85 @@
+// Runs and times each job on the million routes of two networks of 1,024 nodes.
+
+import gridlock { Channel, Entry, Network, UpDown, two_way }
+import random
+
+fn torus(side: Size) -> Network {
+  var pairs = List<(Size, Size)>()
+  for node in 0..side * side {
+    (x, y) = (node % side, node / side)
+    pairs.push((node, y * side + (x + 1) % side))
+    pairs.push((node, (y + 1) % side * side + x))
+  }
+
+  Network(side * side, two_way(pairs))
+}
+
+// A ring, with a chord from each node to a random one.
+fn irregular(node_count: Size) -> Network {
+  var rng = random.new(1), pairs = List<(Size, Size)>()
+  for node in 0..node_count {
+    pairs.push((node, (node + 1) % node_count))
+    pairs.push((node, rng.below(node_count)))
+  }
+
+  Network(node_count, two_way(pairs))
+}
+
+// Sends each packet to a neighbor that's nearer its destination, with no thought for gridlock.
+fn shortest_table(network: Network) -> Map<Entry, Channel> {
+  var incoming = List.filled(network.node_count, List<Size>())
+  for number, link in network.links { incoming[link.to].push(number) }
+
+  var table = Map<Entry, Channel>()
+  for destination in 0..network.node_count {
+    var queue = Deque<Size>()
+    queue.push_back(destination)
+    while queue.pop_front() is some(next) {
+      for link in incoming[next] {
+        entry = Entry { node: network.links[link].from, destination }
+        if entry.node == destination or table.has(entry) { continue }
+        table[entry] = Channel { link }
+        queue.push_back(entry.node)
+      }
+    }
+  }
+
+  table
+}
+
+fn lap(edit start: MonotonicTime, what: Str) {
+  now = Clock.monotonic()
+  Console.print("{(now - start).ms()} ms: {what}")
+  start = now
+}
+
+data Wrong { job: Text }
+
+fn run(name: Str, network: Network, lane_count: Size) {
+  pair_count = network.node_count * (network.node_count - 1)
+  table = shortest_table(network)
+  Console.print(name)
+  var start = Clock.monotonic()
+
+  routes = network.follow(table)
+  lap(edit start, "followed the table")
+  if routes.size != pair_count { fail Wrong { job: "follow" } }
+
+  :circle(circle) = network.check(routes) else fail Wrong { job: "check" }
+  lap(edit start, "found a circle of {circle.steps.size} channels")
+
+  in_lanes = network.assign_lanes(routes, lane_count)
+  lap(edit start, "moved the routes into {lane_count} lanes")
+  if in_lanes.size != pair_count { fail Wrong { job: "assign_lanes" } }
+
+  rebuilt = UpDown(network, 0).routes()
+  lap(edit start, "rebuilt the routes")
+  if rebuilt.size != pair_count or network.check(rebuilt) is not :safe {
+    fail Wrong { job: "rebuild" }
+  }
+}
+
+fn main() {
+  run("torus", torus(32), 3)
+  run("irregular", irregular(1024), 19)
+}
