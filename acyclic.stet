@@ -3,18 +3,28 @@
 // It keeps its nodes in a topological order, and mends only the part of that order which a new edge
 // upsets (Pearce and Kelly's algorithm).
 
-type Edge = (Size, Size)
+// Callers name nodes by any numbers. Inside, a node is its position in `nodes`, so that a search
+// needs no hashing.
+type Edge { from: Size, to: Size }
 
-// Every edge leads to a node with a greater `order`.
-type Node { order: Int, successors: List<Size> = [], predecessors: List<Size> = [] }
+type Node {
+  // Every edge leads to a node with a greater order.
+  order: Int,
+  successors: List<Size> = [],
+  predecessors: List<Size> = [],
+  // The number of the latest search that found this node.
+  found_by: Int = 0,
+}
 
 type Direction = forward | backward
 
 pub type AcyclicGraph {
-  nodes: Map<Size, Node> = Map(),
-  edges: Set<Edge> = Set(),
-  // Each of these would close a cycle by itself. The graph only grows, so it always will.
-  refused: Set<Edge> = Set(),
+  nodes: List<Node> = [],
+  positions: Map<Size, Size> = Map(),
+  search_count: Int = 0,
+  // Whether the graph has an edge between two names, or else has found that it would close a cycle
+  // by itself. The graph only grows, so neither answer ever changes.
+  is_accepted: Map<(Size, Size), Bool> = Map(),
 }
 
 pub fn AcyclicGraph.new() -> AcyclicGraph { AcyclicGraph {} }
@@ -22,15 +32,18 @@ pub fn AcyclicGraph.new() -> AcyclicGraph { AcyclicGraph {} }
 // Adds an edge from each node of the path to the next. If that would close a cycle, it adds none of
 // them, and returns false.
 pub fn AcyclicGraph.try_add_path(edit self, path: [Size]) -> Bool {
-  var missing = List<Edge>()
+  var missing = List<(Size, Size)>()
   for i in 1..path.size {
-    edge = (path[i - 1], path[i])
-    if @edges.has(edge) { continue }
-    if @refused.has(edge) { return false }
-    missing.push(edge)
+    names = (path[i - 1], path[i])
+    match @is_accepted.get(names) {
+      some(true) => {}
+      some(false) => return false
+      none => missing.push(names)
+    }
   }
 
-  for at, edge in missing {
+  edges = missing.map(((from, to)) => @edge_between(from, to))
+  for at, edge in edges {
     if @make_room_for(edge) {
       @attach(edge)
       continue
@@ -38,26 +51,34 @@ pub fn AcyclicGraph.try_add_path(edit self, path: [Size]) -> Bool {
 
     // Removing edges leaves the order valid. The cycle may have needed them, so the edge that
     // closed it is tried again by itself.
-    for added in reverse missing[..at] { @detach(added) }
-    if at == 0 or not @make_room_for(edge) { @refused.add(edge) }
+    for added in reverse edges[..at] { @detach(added) }
+    if at == 0 or not @make_room_for(edge) { @is_accepted[missing[at]] = false }
     return false
   }
 
-  @edges.extend(missing)
+  for names in missing { @is_accepted[names] = true }
   true
+}
+
+// A new node has no edges, so it can go first or last in the order, whichever suits this edge.
+fn AcyclicGraph.edge_between(edit self, from_name: Size, to_name: Size) -> Edge {
+  from = @find_or_add(from_name, order: -1 - @nodes.size)
+  to = @find_or_add(to_name, order: @nodes.size)
+  Edge { from, to }
+}
+
+fn AcyclicGraph.find_or_add(edit self, name: Size, order: Int) -> Size {
+  position = @positions.get_or_insert(name, @nodes.size)
+  if position == @nodes.size { @nodes.push(Node { order }) }
+  position
 }
 
 // Reorders the nodes so that the edge leads forward, or returns false if it would close a cycle.
 fn AcyclicGraph.make_room_for(edit self, edge: Edge) -> Bool {
-  (from, to) = edge
+  if @nodes[edge.from].order < @nodes[edge.to].order { return true }
 
-  // A new node has no edges, so it can go first or last, whichever suits this one.
-  if not @nodes.has(from) { @nodes[from] = Node { order: -1 - @nodes.size } }
-  if not @nodes.has(to) { @nodes[to] = Node { order: @nodes.size } }
-  if @nodes[from].order < @nodes[to].order { return true }
-
-  later = @search(to, from, :forward) else return false
-  earlier = @search(from, to, :backward) else panic("both directions find the same paths")
+  later = @search(edge.to, edge.from, :forward) else return false
+  earlier = @search(edge.from, edge.to, :backward) else panic("both directions find the same paths")
 
   // The two groups share out the orders that they had, with all of the earlier one first.
   moved = earlier + later
@@ -68,31 +89,43 @@ fn AcyclicGraph.make_room_for(edit self, edge: Edge) -> Bool {
 
 // Returns, in order, the nodes that `start` reaches without passing `end` in the order. It returns
 // none if it reaches `end` itself.
-fn AcyclicGraph.search(self, start: Size, end: Size, direction: Direction) -> List<Size>? {
+fn AcyclicGraph.search(edit self, start: Size, end: Size, direction: Direction) -> List<Size>? {
   if start == end { return none }
   limit = @nodes[end].order
-  var found = Set.of([start]), stack: List<Size> = [start]
-  while stack.pop() is some(number) {
-    node = @nodes[number]
-    for next in if direction is :forward { node.successors[..] } else { node.predecessors[..] } {
+  @search_count += 1
+  var found: List<Size> = [start], at: Size = 0
+  while found.get(at) is some(node) {
+    for i in 0..@nodes[node].neighbors(direction).size {
+      next = @nodes[node].neighbors(direction)[i]
       if next == end { return none }
-      is_before_end = @nodes[next].order < limit
-      if is_before_end == (direction is :forward) and found.add(next) { stack.push(next) }
+      is_between = (@nodes[next].order < limit) == (direction is :forward)
+      if is_between and @nodes[next].found_by != @search_count {
+        @nodes[next].found_by = @search_count
+        found.push(next)
+      }
     }
+
+    at += 1
   }
 
-  var reached = found.into_list()
-  reached.sort_by_int(number => @nodes[number].order)
-  reached
+  found.sort_by_int(node => @nodes[node].order)
+  found
+}
+
+fn Node.neighbors(self, direction: Direction) -> [Size] {
+  match direction {
+    :forward => @successors
+    :backward => @predecessors
+  }
 }
 
 fn AcyclicGraph.attach(edit self, edge: Edge) {
-  @nodes[edge.0].successors.push(edge.1)
-  @nodes[edge.1].predecessors.push(edge.0)
+  @nodes[edge.from].successors.push(edge.to)
+  @nodes[edge.to].predecessors.push(edge.from)
 }
 
 // Undoes the latest `attach`.
 fn AcyclicGraph.detach(edit self, edge: Edge) {
-  _ = @nodes[edge.0].successors.pop()
-  _ = @nodes[edge.1].predecessors.pop()
+  _ = @nodes[edge.from].successors.pop()
+  _ = @nodes[edge.to].predecessors.pop()
 }

@@ -18,6 +18,8 @@ test "a path that comes back to itself is refused" {
   expect dag.try_add_path([]) and dag.try_add_path([1]) and dag.try_add_path([2, 1])
 }
 
+fn AcyclicGraph.order_of(self, name: Size) -> Int { @nodes[@positions[name]].order }
+
 test "it agrees with sorting the whole graph again for each path" (seed: u64) {
   var rng = random.new(seed), dag = AcyclicGraph(), accepted = List<(Int, Int)>()
   size = 2 + rng.below(20)
@@ -27,6 +29,6 @@ test "it agrees with sorting the whole graph again for each path" (seed: u64) {
     is_acyclic = graph.dependency_order(List<Int>.filled_by(size, i => i), edges) is :sorted(_)
     expect dag.try_add_path(path) == is_acyclic
     if is_acyclic { accepted = edges }
-    expect accepted.all(((from, to)) => dag.nodes[from].order < dag.nodes[to].order)
+    expect accepted.all(((from, to)) => dag.order_of(from) < dag.order_of(to))
   }
 }
