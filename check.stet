@@ -12,6 +12,8 @@ pub data Step { wait: Wait, routes: List<Size> }
 
 // Looks for channels that wait on each other in a circle. If there are several, it shows one.
 pub fn Network.check(self, routes: [Route]) -> Verdict fails BadRoute {
+  claim never panics
+  claim terminates
   claim succeeds == every route in routes { @has_path(route) }
   claim if succeeds { (result is :safe) == is_safe(routes) }
   claim if succeeds and result is :circle(circle) { circle.is_made_by(routes) }

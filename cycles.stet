@@ -29,6 +29,10 @@ fn order_channels(waits: Set<Wait>) -> Ordering {
       invariant is_chain(path, waits)
       invariant every depth, step in path { depths.get(step) == depth and not ranks.has(step) }
       invariant every step, depth in depths { ranks.has(step) or path.get(depth) == step }
+      decreases (
+        unseen_count(waits.keys(), next => depths.has(next)),
+        unexplored.values().sum(list => list.size) + path.size,
+      )
 
       if unexplored.get(channel)?.last() is some(wanted) {
         if ranks.has(wanted) {
@@ -36,7 +40,10 @@ fn order_channels(waits: Set<Wait>) -> Ordering {
         } else if depths.get(wanted) is some(depth) {
           return :cycle(path.split_off(depth))
         } else {
+          spec before = depths
           depths[wanted] = path.size
+          prove waits.keys().has(Wait { held: channel, wanted })
+          proof fewer_are_unseen(waits.keys(), next => before.has(next), next => depths.has(next))
           path.push(wanted)
         }
       } else {
@@ -64,21 +71,33 @@ fn shorten(cycle: [Channel], waits: Set<Wait>) -> List<Channel> {
   var at: Size = 0
   while at < visits.size {
     invariant is_tree(visits, waits) and visits[0].channel == start
+    invariant at <= visits.size and seen.has(start) and is_visited(seen, visits)
+    invariant is_expanded(visits[..at], seen, waits, start)
+    decreases visits.size - at + unseen_count(waits.keys(), next => seen.has(next))
 
+    spec left = visits.size + unseen_count(waits.keys(), next => seen.has(next))
     held = visits[at].channel
     if waits.has(Wait { held, wanted: start }) { return chain_to(at, visits, waits) }
     if lists.get(held) is some(list) {
-      for wanted in list {
+      for done, wanted in list {
         invariant is_tree(visits, waits) and visits[0].channel == start
         invariant at < visits.size and visits[at].channel == held
+        invariant seen.has(start) and is_visited(seen, visits)
+        invariant is_expanded(visits[..at], seen, waits, start)
+        invariant every i in 0..done { seen.has(list[i]) }
+        invariant visits.size + unseen_count(waits.keys(), next => seen.has(next)) <= left
 
+        spec before = seen
         if seen.add(wanted) { visits.push(Visit { channel: wanted, parent: at }) }
+        prove waits.keys().has(Wait { held, wanted })
+        proof fewer_are_unseen(waits.keys(), next => before.has(next), next => seen.has(next))
       }
     }
 
     at += 1
   }
 
+  prove every i in 0..cycle.size { seen.has(cycle[i]) }
   panic("a search from a channel of a cycle gets back to it")
 }
 
@@ -148,6 +167,43 @@ spec fn is_tree(visits: [Visit], waits: Set<Wait>) -> Bool {
     visits[i].parent < i
       and waits.has(Wait { held: visits[visits[i].parent].channel, wanted: visits[i].channel })
   }
+}
+
+spec fn is_visited(seen: Set<Channel>, visits: [Visit]) -> Bool {
+  every channel in seen {
+    any visit in visits { visit.channel == channel }
+  }
+}
+
+// The search has seen all that these visits wait on, and none of them waits on the start.
+spec fn is_expanded(visits: [Visit], seen: Set<Channel>, waits: Set<Wait>, start: Channel) -> Bool {
+  every visit in visits {
+    every wait in waits {
+      if wait.held == visit.channel { wait.wanted != start and seen.has(wait.wanted) }
+    }
+  }
+}
+
+// Both searches end because this falls each time that they reach a new channel.
+spec fn unseen_count(waits: [Wait], is_seen: fn(Channel) -> Bool) -> Int {
+  waits.count(wait => not is_seen(wait.wanted))
+}
+
+proof fn fewer_are_unseen(
+  waits: [Wait],
+  was_seen: fn(Channel) -> Bool,
+  is_seen: fn(Channel) -> Bool,
+) {
+  require every wait in waits {
+    if was_seen(wait.wanted) { is_seen(wait.wanted) }
+  }
+
+  claim unseen_count(waits, is_seen) <= unseen_count(waits, was_seen)
+  claim if any wait in waits { is_seen(wait.wanted) and not was_seen(wait.wanted) } {
+    unseen_count(waits, is_seen) < unseen_count(waits, was_seen)
+  }
+
+  if waits.size > 0 { fewer_are_unseen(waits[..waits.size - 1], was_seen, is_seen) }
 }
 
 // Each channel waits on the next.

@@ -5,6 +5,8 @@ part of gridlock
 // Returns a route in lane 0 for each ordered pair of different nodes, by destination and then by
 // source. Each is as short as the banned turns allow.
 pub fn UpDown.routes(self) -> List<Route> {
+  claim never panics
+  claim terminates
   claim is_safe(result)
   claim every route in result { @allows(route) and @is_shortest(route) }
   claim every to in 0..@network.node_count { @all_reach(to, result) }
@@ -27,6 +29,8 @@ pub fn UpDown.routes(self) -> List<Route> {
 // Returns each node's route to one destination, in lane 0. The destination's own is empty.
 pub fn UpDown.routes_to(self, destination: Size) -> List<Route> {
   require destination < @network.node_count
+  claim never panics
+  claim terminates
   claim result.size == @network.node_count
   claim every source, route in result {
     route.from == source and route.to == destination and @allows(route)

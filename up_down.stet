@@ -30,6 +30,8 @@ NotConnected is Shown {
 
 // One-way links are allowed too, so long as the two-way links connect the network without them.
 pub fn UpDown.new(take network: Network, root: Size) -> UpDown fails UnknownNode | NotConnected {
+  claim never panics
+  claim terminates
   claim if root < (old network).node_count and (old network).is_connected() { succeeds }
   claim if succeeds {
     identical(result.network, old network) and result.root == root
