@@ -36,6 +36,7 @@ pub fn Network.assign_lanes(self, routes: [Route], lane_count: Size) -> List<Rou
   }
 
   claim if succeeds { is_safe(result) }
+  claim (fails BadRoute) == any route in routes { not @has_path(route) }
 
   @validate(routes)
   lanes = choose_lanes(routes, lane_count)

@@ -167,6 +167,13 @@ pub spec fn UpDown.allows(self, route: Route) -> Bool {
   }
 }
 
+// Once a route that makes no banned turn has descended, it never climbs again.
+pub proof fn allowed_route_never_climbs_again(up_down: UpDown, route: Route, hop: Size) {
+  require up_down.allows(route), hop < route.channels.size
+  require up_down.descends(route.channels[hop].link)
+  claim every later in hop..route.channels.size { not up_down.climbs(route.channels[later].link) }
+}
+
 // Any routes that make no banned turn are safe together, whichever lanes they use.
 pub proof fn allowed_routes_are_safe(up_down: UpDown, routes: [Route]) {
   require every route in routes { up_down.allows(route) }
