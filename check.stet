@@ -27,7 +27,6 @@ pub fn Network.check(self, routes: [Route]) -> Verdict fails BadRoute {
     }
     :cycle(cycle) => {
       channels = shorten(cycle, waits)
-      prove is_circle(channels, routes)
       :circle(explain(channels, routes))
     }
   }

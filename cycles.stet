@@ -97,6 +97,7 @@ fn shorten(cycle: [Channel], waits: Set<Wait>) -> List<Channel> {
     at += 1
   }
 
+  // The search would have seen the whole cycle, whose last channel waits on the start.
   prove every i in 0..cycle.size { seen.has(cycle[i]) }
   panic("a search from a channel of a cycle gets back to it")
 }

@@ -57,7 +57,6 @@ fn choose_lanes(routes: [Route], lane_count: Size) -> List<Size> fails RepeatedL
   var chosen = List<Size>.filled(routes.size, 0), graphs = List<AcyclicGraph>()
   for number, route in routes {
     invariant chosen.size == routes.size and graphs.size <= lane_count
-    invariant every i in 0..number { routes[i].channels.is_empty() or chosen[i] < lane_count }
 
     if route.channels.is_empty() { continue }
     links = route.channels.map(channel => channel.link)

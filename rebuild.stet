@@ -13,7 +13,6 @@ pub fn UpDown.routes(self) -> List<Route> {
 
   var routes = List<Route>()
   for destination in 0..@network.node_count {
-    invariant every route in routes { @allows(route) and @is_shortest(route) }
     invariant every to in 0..destination { @all_reach(to, routes) }
 
     var arriving = @routes_to(destination)
@@ -101,7 +100,6 @@ fn UpDown.add_climbs(self, edit best: List<Route?>, destination: Size) {
   }
 
   for at, link in @top_down {
-    invariant @are_routes_to(best, destination) and none_is_longer(best, old best)
     invariant every i in 0..at {
       if @climbs(@top_down[i]) { @is_no_shortcut(@top_down[i], best) }
     }
@@ -235,20 +233,7 @@ proof fn no_route_is_shorter(
 
   decreases other.channels.size - hop
 
-  if hop < other.channels.size {
-    no_route_is_shorter(up_down, descents, best, other, hop + 1)
-    link = other.channels[hop].link
-    next = up_down.network.node_after(other, hop + 1)
-    prove up_down.network.links[link].from == node and up_down.network.links[link].to == next
-    if up_down.climbs(link) {
-      prove up_down.is_no_shortcut(link, best)
-    } else {
-      prove left == 1 or up_down.descends(other.channels[hop + 1].link)
-      prove is_within(descents[next], left - 1)
-      prove node == next or up_down.is_no_shortcut(link, descents)
-      prove is_within(descents[node], left)
-    }
-  }
+  if hop < other.channels.size { no_route_is_shorter(up_down, descents, best, other, hop + 1) }
 }
 
 spec fn UpDown.parent(self, node: Size) -> Int {

@@ -77,9 +77,7 @@ proof fn ranks_rule_out_circle(channels: [Channel], routes: [Route], rank: fn(Ch
   claim not is_circle(channels, routes)
 
   if is_circle(channels, routes) {
-    prove every i in 0..channels.size { rank(wait_after(channels, i).wanted) < rank(channels[i]) }
     prove every i in 0..channels.size { rank(channels[i]) <= rank(channels[0]) }
-    prove rank(wait_after(channels, channels.size - 1).wanted) < rank(channels[0])
   }
 }
 

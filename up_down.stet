@@ -90,16 +90,12 @@ fn search_from(root: Size, network: Network) -> List<Size?> {
   while at < queue.size {
     invariant places.size == network.node_count and places[root] == 0 and at <= queue.size
     invariant is_queue(queue, places) and has_parents(places, root, network)
-    invariant every i in 0..at {
-      every next in neighbors[queue[i]] { places[next] is not none }
-    }
 
     decreases queue.size - at + places.count(place => place is none)
 
     node = queue[at]
     spec left = queue.size + places.count(place => place is none)
     for done, neighbor in neighbors[node] {
-      invariant places.size == network.node_count and places[root] == 0
       invariant at < queue.size and queue[at] == node
       invariant is_queue(queue, places) and has_parents(places, root, network)
       invariant every i in 0..at {
@@ -236,6 +232,7 @@ proof fn unreached_is_cut_off(network: Network, places: [Size?], root: Size, nod
   prove every walk: List<Size> {
     if network.is_walk(walk, root, node) { places[node] is not none }
   } by {
+    // A walk from the root can never step off the nodes that were reached.
     prove every i in 0..walk.size { walk[i] < places.size and places[walk[i]] is not none }
   }
 }

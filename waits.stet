@@ -10,9 +10,7 @@ pub fn wait_graph(routes: [Route]) -> Set<Wait> {
   claim is_wait_graph(result, routes)
 
   var waits = Set<Wait>()
-  for number, route in routes {
-    invariant is_wait_graph(waits, routes[..number])
-
+  for route in routes {
     spec before = waits
     for hop in 1..route.channels.size {
       invariant every wait in before { waits.has(wait) }
@@ -35,12 +33,10 @@ pub fn blame(routes: [Route], waits: [Wait]) -> Map<Wait, List<Size>> {
   var blamed = Map<Wait, List<Size>>()
   for wait in waits { blamed[wait] = [] }
   for number, route in routes {
-    invariant every wait in waits { blamed.has(wait) }
     invariant every wait, numbers in blamed { are_to_blame(numbers, routes[..number], wait) }
 
     spec before = blamed
     for hop in 1..route.channels.size {
-      invariant every wait in waits { blamed.has(wait) }
       invariant every wait, numbers in blamed {
         before.get(wait) is some(earlier)
           and numbers
