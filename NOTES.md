@@ -11,3 +11,14 @@
 4. A rebuilt route never climbs after it has descended, and the rebuilt routes can't jam.
 5. Assigning lanes never changes, drops or reorders my routes' paths.
 6. I get either safe routes that fit in the lanes I have, or a failure.
+
+## Other rules
+- Several links may join the same two nodes, and a link may lead from a node to itself. `route` takes the first link between two nodes.
+- A route from a node to itself may be empty. It makes no waits, and needs no lane.
+- `check` shows one circle, which is a shortest one through its first channel. There may be others, and shorter ones.
+- `assign_lanes` ignores the lanes that routes came with, so it may run out on routes that were already safe by changing lanes partway.
+- A route that takes a link twice can be safe if it changes lanes, but `assign_lanes` refuses it with `RepeatedLink`.
+- A forwarding table may leave out pairs, but a packet that sets out by an entry has to arrive. A node's entry for itself gives an empty route.
+- A link is two-way if the network has one in the opposite direction. Rebuilt routes use one-way links too, but the two-way links alone have to connect the network.
+- Of two nodes that are equally far from the root, the higher is the one that a breadth-first search finds first, trying links in their order.
+- Rebuilt routes make no attempt to spread the load. A packet's next link can depend on whether it has descended, so they may not fit a plain forwarding table.
