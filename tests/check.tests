@@ -1,4 +1,4 @@
-import gridlock { BadRoute, Channel, Route }
+import gridlock { BadRoute, Channel, Route, wait_graph }
 import ./helpers { Walk, can_jam, circle_of, complete, one_way_ring, round_the_ring, route_of }
 
 test "four routes round a ring wait in a circle" {
@@ -70,4 +70,18 @@ test "a circle is described by its nodes, links, lanes and routes" {
     1->2 (link 1, lane 1) waits on 2->0 (link 2, lane 1): routes 0, 1
     2->0 (link 2, lane 1) waits on 0->1 (link 0, lane 1): route 1
     """
+}
+
+test "no shorter circle passes through the first channel of the one that's shown" (
+  walks: List<Walk>,
+) {
+  routes = walks.map(route_of)
+  :circle(circle) = complete().check(routes) else return
+  waits = wait_graph(routes).keys()
+  start = circle.steps[0].wait.held
+  var reached = Set.of([start])
+  for _ in 1..circle.steps.size {
+    reached = Set.of(waits.filter(wait => reached.has(wait.held)).map(wait => wait.wanted))
+    expect not reached.has(start)
+  }
 }

@@ -83,3 +83,10 @@ test "the same holds when many routes compete" (seed: u64, lane_count: LaneCount
 
   expect_lowest_lanes(routes, lane_count + 1)
 }
+
+test "a failure says what's wrong" {
+  expect "{OutOfLanes { route: 3, lane_count: 1 }}"
+    == "ran out of lanes: route 3 doesn't fit with a lane count of 1"
+  expect "{RepeatedLink { route: 1, link: 0 }}"
+    == "route 1 takes link 0 twice, so no lane is safe for it"
+}
