@@ -44,7 +44,7 @@ Nodes, links, lanes and routes are numbered from 0. A `Link` goes one way, and a
 | `network.route(nodes, lane)` | Makes the route through one or more nodes. The lane is 0 by default. | `UnknownNode`, `NoLink` |
 | `network.follow(table)` | Gives a route for each entry of a forwarding table, which maps `Entry { node, destination }` to the next channel. | `BadEntry`, for a loop or a dead end |
 | `network.validate(routes)` | Checks that each route follows the links to its destination. | `BadRoute` |
-| `network.check(routes)` | Returns `:safe` or `:circle(circle)`, which `network.describe` puts in words. | `BadRoute` |
+| `network.check(routes)` | Returns `:safe` or `:circle(circle)`, which `network.describe` puts in words. It calls a link that the network lacks "an unknown link". | `BadRoute` |
 | `wait_graph(routes)` | Gives the graph of which channel waits on which. `blame(routes, waits)` finds the routes behind any of its edges. | |
 | `network.assign_lanes(routes, lane_count)` | Puts each route, in turn, in the lowest lane where it closes no circle. This may use more lanes than the best assignment would. | `OutOfLanes`, `RepeatedLink`, `BadRoute` |
 | `UpDown(network, root)` | Orders the nodes under a root. `bans(first, second)` says whether a turn between two links is banned. | `UnknownNode`, `NotConnected` |

@@ -32,8 +32,12 @@ pub fn Network.check(self, routes: [Route]) -> Verdict fails BadRoute {
   }
 }
 
-// Writes a line for each step of a circle that was found in this network.
+// Writes a line for each step of a circle. If this network lacks one of its links, the line says
+// so in place of that link's nodes.
 pub fn Network.describe(self, circle: Circle) -> Text {
+  claim never panics
+  claim terminates
+
   circle.steps
     .map(step => {
       (held, wanted) = (@name(step.wait.held), @name(step.wait.wanted))
@@ -44,10 +48,12 @@ pub fn Network.describe(self, circle: Circle) -> Text {
 }
 
 fn Network.name(self, channel: Channel) -> Text {
-  require channel.link < @links.size
+  ends = match @links.get(channel.link) {
+    some(link) => "{link.from}->{link.to}"
+    none => "an unknown link"
+  }
 
-  link = @links[channel.link]
-  "{link.from}->{link.to} (link {channel.link}, lane {channel.lane})"
+  "{ends} (link {channel.link}, lane {channel.lane})"
 }
 
 fn explain(channels: [Channel], routes: [Route]) -> Circle {

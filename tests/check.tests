@@ -1,5 +1,7 @@
-import gridlock { BadRoute, Channel, Route, wait_graph }
-import ./helpers { Walk, can_jam, circle_of, complete, one_way_ring, round_the_ring, route_of }
+import gridlock { BadRoute, Channel, Network, Route, wait_graph }
+import ./helpers {
+  Walk, can_jam, circle_of, complete, one_way_ring, ring, round_the_ring, route_of,
+}
 
 test "four routes round a ring wait in a circle" {
   circle = circle_of(one_way_ring(4).check(round_the_ring(4, 2)))
@@ -69,6 +71,17 @@ test "a circle is described by its nodes, links, lanes and routes" {
     0->1 (link 0, lane 1) waits on 1->2 (link 1, lane 1): route 0
     1->2 (link 1, lane 1) waits on 2->0 (link 2, lane 1): routes 0, 1
     2->0 (link 2, lane 1) waits on 0->1 (link 0, lane 1): route 1
+    """
+}
+
+test "a circle is still described after the network has lost some of its links" {
+  routes = List.filled_by(4, i => ring(4).route([i, (i + 1) % 4, (i + 2) % 4]))
+  circle = circle_of(ring(4).check(routes))
+  expect Network(4, ring(4).links[..6]).describe(circle) == """
+    0->1 (link 0, lane 0) waits on 1->2 (link 2, lane 0): route 0
+    1->2 (link 2, lane 0) waits on 2->3 (link 4, lane 0): route 1
+    2->3 (link 4, lane 0) waits on an unknown link (link 6, lane 0): route 2
+    an unknown link (link 6, lane 0) waits on 0->1 (link 0, lane 0): route 3
     """
 }
 
