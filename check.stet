@@ -17,6 +17,7 @@ pub fn Network.check(self, routes: [Route]) -> Verdict fails BadRoute {
   claim succeeds == every route in routes { @has_path(route) }
   claim if succeeds { (result is :safe) == is_safe(routes) }
   claim if succeeds and result is :circle(circle) { circle.is_made_by(routes) }
+  claim if fails BadRoute { route, .. } { @is_first_broken(route, routes) }
 
   @validate(routes)
   waits = wait_graph(routes)

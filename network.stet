@@ -13,8 +13,8 @@ pub type Network {
   numbers: Map<Link, Size>,
 }
   claim every link in @links { link.from < @node_count and link.to < @node_count }
-  claim every link in @links { @numbers.has(link) }
   claim every link, number in @numbers { number < @links.size and @links[number] == link }
+  claim every number, link in @links { @numbers.get(link) is some(first) and first <= number }
 
 pub data UnknownNode { node: Size }
 
@@ -29,8 +29,15 @@ pub fn Network.new(node_count: Size, take links: List<Link>) -> Network fails Un
     result.node_count == node_count and result.links == old links
   }
 
+  claim if fails UnknownNode { node } {
+    node >= node_count and any link in old links { link.from == node or link.to == node }
+  }
+
   var numbers = Map<Link, Size>()
   for number, link in links {
+    invariant every i in 0..number { numbers.get(links[i]) is some(first) and first <= i }
+    invariant every seen, first in numbers { first < number and links[first] == seen }
+
     if link.from >= node_count { fail UnknownNode { node: link.from } }
     if link.to >= node_count { fail UnknownNode { node: link.to } }
     if not numbers.has(link) { numbers[link] = number }
@@ -59,6 +66,12 @@ pub fn two_way(pairs: [(Size, Size)]) -> List<Link> {
 pub fn Network.find_link(self, from: Size, to: Size) -> Size? {
   claim (result is not none) == @links.has(Link { from, to })
   claim if result is some(number) { @links.get(number) == Link { from, to } }
+  claim if result is some(number) { @is_first_link(number) }
 
   @numbers.get(Link { from, to })
+}
+
+// No earlier link joins the same two nodes in the same direction.
+pub spec fn Network.is_first_link(self, number: Size) -> Bool {
+  number < @links.size and every earlier in 0..number { @links[earlier] != @links[number] }
 }

@@ -18,13 +18,25 @@ NoLink is Shown {
 // them, it takes the first.
 pub fn Network.route(self, nodes: [Size], lane: Size = 0) -> Route fails UnknownNode | NoLink {
   require not nodes.is_empty()
+  claim never panics
+  claim terminates
+  claim succeeds
+    == ((every node in nodes { node < @node_count })
+      and every i in 1..nodes.size { @links.has(Link { from: nodes[i - 1], to: nodes[i] }) })
+
   claim if succeeds { @has_path(result) and result.channels.size == nodes.size - 1 }
   claim if succeeds {
     every i, node in nodes { @node_after(result, i) == node }
   }
 
   claim if succeeds {
-    every channel in result.channels { channel.lane == lane }
+    every channel in result.channels { channel.lane == lane and @is_first_link(channel.link) }
+  }
+
+  claim if fails UnknownNode { node } { nodes.has(node) and node >= @node_count }
+  claim if fails NoLink { from, to } {
+    not @links.has(Link { from, to })
+      and any i in 1..nodes.size { nodes[i - 1] == from and nodes[i] == to }
   }
 
   if nodes.first_where(node => node >= @node_count) is some(node) { fail UnknownNode { node } }
@@ -58,6 +70,7 @@ BadRoute is Shown {
 // Fails at the first route that doesn't lead from its source to its destination along the links.
 pub fn Network.validate(self, routes: [Route]) fails BadRoute {
   claim succeeds == every route in routes { @has_path(route) }
+  claim if fails BadRoute { route, .. } { @is_first_broken(route, routes) }
 
   for number, route in routes {
     if @find_flaw(route) is some(flaw) { fail BadRoute { route: number, flaw } }
@@ -86,6 +99,13 @@ pub spec fn Network.has_path(self, route: Route) -> Bool {
       @links[channel.link].from == @node_after(route, hop)
     })
     and @node_after(route, route.channels.size) == route.to
+}
+
+// The route at this position has no path, and all those before it have.
+pub spec fn Network.is_first_broken(self, number: Size, routes: [Route]) -> Bool {
+  number < routes.size
+    and not @has_path(routes[number])
+    and every earlier in 0..number { @has_path(routes[earlier]) }
 }
 
 // Where a packet is once it has made this many hops.
