@@ -27,23 +27,46 @@ BadEntry is Shown {
 // Returns a route for each entry, in the table's order, by following the table from its node to its
 // destination. A packet stops when it arrives, so a node's entry for itself gives an empty route.
 pub fn Network.follow(self, table: Map<Entry, Channel>) -> List<Route> fails BadEntry {
+  claim never panics
+  claim terminates
+  claim succeeds == every entry in table.keys() { @arrives(entry, table) }
   claim if succeeds {
     result.size == table.size
       and every i, entry in table.keys() { @is_traced(result[i], entry, table) }
   }
+
+  claim if fails BadEntry { entry, .. } { table.has(entry) and not @arrives(entry, table) }
 
   table.keys().map(entry => @follow_entry(entry, table))
 }
 
 fn Network.follow_entry(self, entry: Entry, table: Map<Entry, Channel>) -> Route fails BadEntry {
   claim if succeeds { @is_traced(result, entry, table) }
+  claim succeeds == @arrives(entry, table)
+  claim if fails BadEntry { entry: named, .. } { named == entry }
 
   if entry.node >= @node_count { fail BadEntry { entry, fault: :unknown_node } }
   var route = Route { from: entry.node, to: entry.node, channels: [] }
   while route.to != entry.destination {
     invariant route.from == entry.node and @has_path(route)
     invariant @obeys_table(route, entry.destination, table)
+    invariant every whole: Route {
+      if @is_traced(whole, entry, table) {
+        route.channels.size <= whole.channels.size
+          and @node_after(whole, route.channels.size) == route.to
+      }
+    }
+
     decreases table.size - route.channels.size
+
+    prove every whole: Route {
+      if @is_traced(whole, entry, table) {
+        route.channels.size < whole.channels.size <= table.size
+          and table.get(Entry { ..entry, node: route.to }) == whole.channels[route.channels.size]
+      }
+    } by {
+      journey_fits_table(self, whole, entry, table)
+    }
 
     node = route.to
     channel = table.get(Entry { ..entry, node })
@@ -57,6 +80,11 @@ fn Network.follow_entry(self, entry: Entry, table: Map<Entry, Channel>) -> Route
   }
 
   route
+}
+
+// A packet that sets out by this entry gets to its destination, however many hops that takes.
+pub spec fn Network.arrives(self, entry: Entry, table: Map<Entry, Channel>) -> Bool {
+  any route: Route { @is_traced(route, entry, table) }
 }
 
 // The route is the whole journey of a packet that sets out by this entry.
@@ -83,5 +111,47 @@ pub spec fn Network.obeys_table(
     @links.get(channel.link) is some(link)
       and link.from != destination
       and table.get(Entry { node: link.from, destination }) == channel
+  }
+}
+
+// A packet that arrives uses a different entry for each hop.
+proof fn journey_fits_table(
+  network: Network,
+  route: Route,
+  entry: Entry,
+  table: Map<Entry, Channel>,
+) {
+  require network.is_traced(route, entry, table)
+  claim route.channels.size <= table.size
+
+  used = List.filled_by(route.channels.size, hop => Entry {
+    ..entry,
+    node: network.links[route.channels[hop].link].from,
+  })
+
+  prove every later in 0..used.size {
+    every earlier in 0..later { used[later] != used[earlier] }
+  } by {
+    journey_never_returns(network, route, entry, table, earlier, later)
+  }
+
+  pigeonhole(used, key => key, table.keys())
+}
+
+// Two hops from the same node would go on alike, so the earlier would also end in arriving.
+proof fn journey_never_returns(
+  network: Network,
+  route: Route,
+  entry: Entry,
+  table: Map<Entry, Channel>,
+  earlier: Int,
+  later: Int,
+) {
+  require network.is_traced(route, entry, table), 0 <= earlier < later <= route.channels.size
+  claim network.node_after(route, earlier) != network.node_after(route, later)
+  decreases route.channels.size - later
+
+  if later < route.channels.size {
+    journey_never_returns(network, route, entry, table, earlier + 1, later + 1)
   }
 }
