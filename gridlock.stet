@@ -2,6 +2,6 @@
 
 pub module
 
-part network, routes, tables, waits, safety, cycles, check, up_down, rebuild, lanes
+part network, routes, tables, waits, safety, cycles, check, up_down, depth, rebuild, lanes
 
 import ./acyclic { AcyclicGraph }

@@ -19,6 +19,7 @@ pub type UpDown {
   claim every node, place in @places {
     node == @root or any parent, above in @places { above < place and @network.joins(parent, node) }
   }
+  claim is_breadth_first(@places, @network)
   claim is_top_down(@top_down, @network.links, @places)
 
 // No path of two-way links leads from the root to this node.
@@ -35,6 +36,12 @@ pub fn UpDown.new(take network: Network, root: Size) -> UpDown fails UnknownNode
   claim if root < (old network).node_count and (old network).is_connected() { succeeds }
   claim if succeeds {
     identical(result.network, old network) and result.root == root
+  }
+
+  claim (fails UnknownNode) == (root >= (old network).node_count)
+  claim if fails NotConnected { node } {
+    node < (old network).node_count
+      and every walk: List<Size> { not (old network).is_walk(walk, root, node) }
   }
 
   if root >= network.node_count { fail UnknownNode { node: root } }
@@ -82,6 +89,11 @@ fn search_from(root: Size, network: Network) -> List<Size?> {
   }
 
   claim has_parents(result, root, network) and is_closed(result, network)
+  claim every link in network.links {
+    if network.joins(link.from, link.to) and result[link.from] is some(limit) {
+      result[link.to] is some(last) and are_found_by(limit, last, result, network)
+    }
+  }
 
   neighbors = two_way_neighbors(network)
   var places = List<Size?>.filled(network.node_count, none), queue: List<Size> = [root]
@@ -90,6 +102,8 @@ fn search_from(root: Size, network: Network) -> List<Size?> {
   while at < queue.size {
     invariant places.size == network.node_count and places[root] == 0 and at <= queue.size
     invariant is_queue(queue, places) and has_parents(places, root, network)
+    invariant are_found_by(at, queue.size - 1, places, network)
+    invariant is_expanded_in_turn(queue[..at], neighbors, places, network)
 
     decreases queue.size - at + places.count(place => place is none)
 
@@ -98,10 +112,8 @@ fn search_from(root: Size, network: Network) -> List<Size?> {
     for done, neighbor in neighbors[node] {
       invariant at < queue.size and queue[at] == node
       invariant is_queue(queue, places) and has_parents(places, root, network)
-      invariant every i in 0..at {
-        every next in neighbors[queue[i]] { places[next] is not none }
-      }
-
+      invariant are_found_by(at, queue.size - 1, places, network)
+      invariant is_expanded_in_turn(queue[..at], neighbors, places, network)
       invariant every i in 0..done { places[neighbors[node][i]] is not none }
       invariant queue.size + places.count(place => place is none) == left
 
@@ -195,6 +207,18 @@ spec fn is_top_down(numbers: [Size], links: [Link], places: [Size]) -> Bool {
     }
 }
 
+// A node that's as high as the end of a two-way link has a neighbor as high as that link's start.
+spec fn is_breadth_first(places: [Size], network: Network) -> Bool {
+  opaque
+  places.size == network.node_count and every link in network.links {
+    every node, place in places {
+      if network.joins(link.from, link.to) and 0 < place <= places[link.to] {
+        any parent, above in places { above <= places[link.from] and network.joins(parent, node) }
+      }
+    }
+  }
+}
+
 // The places are the positions in the queue.
 spec fn is_queue(queue: [Size], places: [Size?]) -> Bool {
   (every i, node in queue { node < places.size and places[node] == i })
@@ -213,6 +237,32 @@ spec fn has_parents(places: [Size?], root: Size, network: Network) -> Bool {
   }
 }
 
+// Each node but the root whose place is at most `last` has a neighbor whose place is at most
+// `limit`.
+spec fn are_found_by(limit: Int, last: Int, places: [Size?], network: Network) -> Bool {
+  every node, found in places {
+    if found is some(place) and 0 < place <= last {
+      any parent, other in places {
+        other is some(above) and above <= limit and network.joins(parent, node)
+      }
+    }
+  }
+}
+
+// The neighbors of these nodes have places, and nothing that a later node found comes before them.
+spec fn is_expanded_in_turn(
+  done: [Size],
+  neighbors: [List<Size>],
+  places: [Size?],
+  network: Network,
+) -> Bool {
+  every i, node in done {
+    node < neighbors.size and every next in neighbors[node] {
+      next < places.size and places[next] is some(last) and are_found_by(i, last, places, network)
+    }
+  }
+}
+
 // No two-way link leads from a node that was reached to one that wasn't.
 spec fn is_closed(places: [Size?], network: Network) -> Bool {
   places.size == network.node_count and every link in network.links {
@@ -227,12 +277,12 @@ proof fn unreached_is_cut_off(network: Network, places: [Size?], root: Size, nod
     root < places.size,
     node < places.size,
     places[root] is not none
-  claim if network.is_connected() { places[node] is not none }
-
-  prove every walk: List<Size> {
+  claim every walk: List<Size> {
     if network.is_walk(walk, root, node) { places[node] is not none }
   } by {
     // A walk from the root can never step off the nodes that were reached.
     prove every i in 0..walk.size { walk[i] < places.size and places[walk[i]] is not none }
   }
+
+  claim if network.is_connected() { places[node] is not none }
 }
