@@ -10,10 +10,13 @@ pub fn UpDown.routes(self) -> List<Route> {
   claim is_safe(result)
   claim every route in result { @allows(route) and @is_shortest(route) }
   claim every to in 0..@network.node_count { @all_reach(to, result) }
+  claim every route in result { route.from != route.to and is_in_one_lane(route, 1) }
+  claim are_in_order(result)
 
   var routes = List<Route>()
   for destination in 0..@network.node_count {
     invariant every to in 0..destination { @all_reach(to, routes) }
+    invariant are_in_order(routes) and every route in routes { route.to < destination }
 
     var arriving = @routes_to(destination)
     _ = arriving.remove(destination)
@@ -35,7 +38,7 @@ pub fn UpDown.routes_to(self, destination: Size) -> List<Route> {
     route.from == source and route.to == destination and @allows(route)
   }
 
-  claim every route in result { @is_shortest(route) }
+  claim every route in result { @is_shortest(route) and is_in_one_lane(route, 1) }
 
   var best = @descents_to(destination)
   spec descents = best
@@ -132,6 +135,14 @@ pub spec fn UpDown.all_reach(self, to: Int, routes: [Route]) -> Bool {
   }
 }
 
+// The routes are sorted by destination and then by source, and no pair has two.
+pub spec fn are_in_order(routes: [Route]) -> Bool {
+  every i in 1..routes.size {
+    routes[i - 1].to < routes[i].to
+      or (routes[i - 1].to == routes[i].to and routes[i - 1].from < routes[i].from)
+  }
+}
+
 // No allowed route between the same two nodes has fewer hops.
 pub spec fn UpDown.is_shortest(self, route: Route) -> Bool {
   every other: Route {
@@ -144,7 +155,10 @@ pub spec fn UpDown.is_shortest(self, route: Route) -> Bool {
 spec fn UpDown.are_routes_to(self, best: [Route?], destination: Size) -> Bool {
   best.size == @network.node_count and every node, found in best {
     if found is some(route) {
-      route.from == node and route.to == destination and @allows(route)
+      route.from == node
+        and route.to == destination
+        and @allows(route)
+        and every channel in route.channels { channel.lane == 0 }
     }
   }
 }
