@@ -1,4 +1,4 @@
-import gridlock { BadRoute, Channel, OutOfLanes, RepeatedLink, Route, UpDown }
+import gridlock { BadRoute, Channel, Link, Network, OutOfLanes, RepeatedLink, Route, UpDown }
 import random
 import ./helpers { Walk, can_jam, complete, one_way_ring, ring, round_the_ring, route_of }
 
@@ -43,19 +43,20 @@ fn moved(route: Route, lane: Size) -> Route {
 type LaneCount = Int where 0 <= it <= 3
 
 // The model tries each lane in turn, and asks whether the packets could then jam.
-fn expect_lowest_lanes(routes: [Route], lane_count: Size) {
+fn expect_lowest_lanes(network: Network, routes: [Route], lane_count: Size) {
   var placed = List<Route>()
   for number, route in routes {
     if can_jam([moved(route, 0)]) {
-      expect complete().assign_lanes(routes, lane_count) fails RepeatedLink { route: at, .. }
+      expect network.assign_lanes(routes, lane_count) fails RepeatedLink { route: at, link }
         and at == number
+        and route.channels.count(channel => channel.link == link) > 1
       return
     }
 
     var lane: Size = 0
     while can_jam(placed + [moved(route, lane)]) { lane += 1 }
     if lane >= lane_count and not route.channels.is_empty() {
-      expect complete().assign_lanes(routes, lane_count) fails problem
+      expect network.assign_lanes(routes, lane_count) fails problem
         and problem is OutOfLanes(found)
         and found == OutOfLanes { route: number, lane_count }
       return
@@ -64,14 +65,14 @@ fn expect_lowest_lanes(routes: [Route], lane_count: Size) {
     placed.push(moved(route, lane))
   }
 
-  expect complete().assign_lanes(routes, lane_count) == placed
+  expect network.assign_lanes(routes, lane_count) == placed
 }
 
 test "each route takes the lowest lane in which nothing can jam" (
   walks: List<Walk>,
   lane_count: LaneCount,
 ) {
-  expect_lowest_lanes(walks.map(route_of), lane_count)
+  expect_lowest_lanes(complete(), walks.map(route_of), lane_count)
 }
 
 test "the same holds when many routes compete" (seed: u64, lane_count: LaneCount) {
@@ -81,7 +82,48 @@ test "the same holds when many routes compete" (seed: u64, lane_count: LaneCount
     routes.push(complete().route(nodes))
   }
 
-  expect_lowest_lanes(routes, lane_count + 1)
+  expect_lowest_lanes(complete(), routes, lane_count + 1)
+}
+
+// Has one-way links, and may have doubled links and loops. Each node has a way out.
+fn random_network(edit rng: random.Rng) -> Network {
+  node_count = 1 + rng.below(16)
+  var links = List.filled_by(node_count, from => Link { from, to: (from + 1) % node_count })
+  for _ in 0..rng.below(2 * node_count) {
+    links.push(Link { from: rng.below(node_count), to: rng.below(node_count) })
+  }
+
+  rng.shuffle(edit links)
+  Network(node_count, links)
+}
+
+// Wanders for up to eight hops in any lanes. Now and then it takes a link twice.
+fn random_route(network: Network, edit rng: random.Rng) -> Route {
+  from = rng.below(network.node_count)
+  var route = Route { from, to: from, channels: [] }
+  for _ in 0..rng.below(9) {
+    numbers = List<Size>.filled_by(network.links.size, number => number)
+    exits = numbers.filter(number => network.links[number].from == route.to)
+    link = exits[rng.below(exits.size)]
+    if route.channels.any(channel => channel.link == link) and rng.below(200) > 0 { break }
+    route.channels.push(Channel { link, lane: rng.below(3) })
+    route.to = network.links[link].to
+  }
+
+  route
+}
+
+test "the same holds on networks of any shape" (seed: u64) {
+  var rng = random.new(seed)
+  network = random_network(edit rng)
+  routes = List.filled_by(rng.below(50), _ => random_route(network, edit rng))
+  expect_lowest_lanes(network, routes, each(rng.below(5), routes.size))
+}
+
+test "routes that each go all the way round a ring need a lane apiece" {
+  routes = round_the_ring(12, 12)
+  expect lanes_of(one_way_ring(12).assign_lanes(routes, 12)) == List.filled_by(12, lane => lane)
+  expect one_way_ring(12).assign_lanes(routes, 11) fails OutOfLanes { route: 11, lane_count: 11 }
 }
 
 test "a failure says what's wrong" {
