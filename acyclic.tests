@@ -18,7 +18,7 @@ test "a path that comes back to itself is refused" {
   expect dag.try_add_path([]) and dag.try_add_path([1]) and dag.try_add_path([2, 1])
 }
 
-fn AcyclicGraph.order_of(self, name: Size) -> Int { @nodes[@positions[name]].order }
+fn AcyclicGraph.order_of(self, name: Size) -> Int { @graph.orders[@positions[name]] }
 
 test "it agrees with sorting the whole graph again for each path" (seed: u64) {
   var rng = random.new(seed), dag = AcyclicGraph(), accepted = List<(Int, Int)>()
