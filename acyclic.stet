@@ -1,6 +1,7 @@
 // A directed graph that refuses any path that would close a cycle.
 
-import ./ordered { Edge, End, OrderedGraph }
+import ./edges { Edge }
+import ./ordered { End, OrderedGraph }
 
 // Callers name nodes by any numbers. Inside, a node is its position in `graph`, so that a search
 // needs no hashing.
@@ -11,6 +12,7 @@ pub type AcyclicGraph {
   // by itself. The graph only grows, so neither answer ever changes.
   is_accepted: Map<Edge, Bool> = Map(),
 }
+  claim every _, position in @positions { position < @graph.orders.size }
 
 pub fn AcyclicGraph.new() -> AcyclicGraph { AcyclicGraph {} }
 
@@ -49,6 +51,10 @@ fn AcyclicGraph.missing_edges(self, path: [Size]) -> List<Edge>? {
 
 // Returns the same edges between positions. A new node goes at the end that suits its edge.
 fn AcyclicGraph.place_edges(edit self, edges: [Edge]) -> List<Edge> {
+  claim every edge in result {
+    edge.from < @graph.orders.size and edge.to < @graph.orders.size
+  }
+
   var placed = List<Edge>()
   for edge in edges {
     from = @find_or_add(edge.from, :first)

@@ -1,0 +1,41 @@
+// The edges of a directed graph, and what it means for them to have a cycle.
+
+pub data Edge { from: Size, to: Size }
+
+// An edge leads from each of some nodes to the next, and from the last to the first.
+pub spec fn has_cycle(edges: [Edge]) -> Bool {
+  any nodes: List<Size> { is_cycle(nodes, edges) }
+}
+
+pub spec fn is_cycle(nodes: [Size], edges: [Edge]) -> Bool {
+  nodes.size > 0
+    and (every i in 1..nodes.size { edges.has(Edge { from: nodes[i - 1], to: nodes[i] }) })
+    and edges.has(Edge { from: nodes[nodes.size - 1], to: nodes[0] })
+}
+
+// A cycle is still one after its nodes are renamed, and among more edges.
+pub proof fn cycle_carries_over(edges: [Edge], others: [Edge], rename: fn(Size) -> Size) {
+  require every edge in edges {
+    others.has(Edge { from: rename(edge.from), to: rename(edge.to) })
+  }
+
+  claim if has_cycle(edges) { has_cycle(others) }
+
+  prove every nodes: List<Size> {
+    if is_cycle(nodes, edges) { has_cycle(others) }
+  } by {
+    prove is_cycle(nodes.map(node => rename(node)), others)
+  }
+}
+
+// Ranks can't rise all the way round a cycle.
+pub proof fn ranks_rule_out_cycle(edges: [Edge], rank: fn(Size) -> Int) {
+  require every edge in edges { rank(edge.from) < rank(edge.to) }
+  claim not has_cycle(edges)
+
+  prove every nodes: List<Size> { not is_cycle(nodes, edges) } by {
+    if is_cycle(nodes, edges) {
+      prove every i in 0..nodes.size { rank(nodes[0]) <= rank(nodes[i]) }
+    }
+  }
+}
