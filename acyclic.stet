@@ -1,6 +1,6 @@
 // A directed graph that refuses any path that would close a cycle.
 
-import ./edges { Edge }
+import ./edges { Edge, cycle_carries_over, edges_of, has_cycle, ranks_rule_out_cycle }
 import ./ordered { End, OrderedGraph }
 
 // Callers name nodes by any numbers. Inside, a node is its position in `graph`, so that a search
@@ -11,23 +11,72 @@ pub type AcyclicGraph {
   // Whether the graph has an edge between two names, or else has found that it would close a cycle
   // by itself. The graph only grows, so neither answer ever changes.
   is_accepted: Map<Edge, Bool> = Map(),
+  // The edges of all the paths that it has accepted, by name.
+  pub readonly edges: ProofOnly<List<Edge>> = proof_only([]),
+  // The name at each position.
+  names: ProofOnly<List<Size>> = proof_only([]),
 }
-  claim every _, position in @positions { position < @graph.orders.size }
+  claim @names.size == @graph.orders.size and are_positions(@positions, @names)
+  claim are_placed(@edges, @graph.edges, @names)
+  // The cache is never wrong.
+  claim every edge, is_accepted in @is_accepted {
+    if is_accepted { @edges.has(edge) } else { has_cycle(@edges + [edge]) }
+  }
 
-pub fn AcyclicGraph.new() -> AcyclicGraph { AcyclicGraph {} }
+pub fn AcyclicGraph.new() -> AcyclicGraph {
+  claim result.edges.size == 0
+
+  AcyclicGraph {}
+}
 
 // Adds an edge from each node of the path to the next. If that would close a cycle, it adds none of
 // them, and returns false.
 pub fn AcyclicGraph.try_add_path(edit self, path: [Size]) -> Bool {
+  claim never panics
+  claim terminates
+  claim result == not has_cycle(old @edges + edges_of(path))
+  claim @edges == if result { old @edges + edges_of(path) } else { old @edges }
+
+  spec before = @edges
+  spec after = before + edges_of(path)
   missing = @missing_edges(path) else return false
   placed = @place_edges(missing)
-  match @graph.try_add(placed) {
+  spec placed_before = @graph.edges
+  outcome = @graph.try_add(placed)
+  proof more_are_placed(before, placed_before, missing, placed, after, @names)
+  proof cycle_has_names(after, placed_before + placed, @names)
+  match outcome {
     :added => {
-      for edge in missing { @is_accepted[edge] = true }
+      prove every edge, is_accepted in @is_accepted {
+        is_accepted or has_cycle(after + [edge])
+      } by {
+        cycle_carries_over(before + [edge], after + [edge], name => name)
+      }
+
+      for edge in missing {
+        invariant every known, is_accepted in @is_accepted {
+          if is_accepted { after.has(known) } else { has_cycle(after + [known]) }
+        }
+
+        @is_accepted[edge] = true
+      }
+
+      @edges = proof_only(after)
+      proof ranks_rise(self)
+      proof ranks_rule_out_cycle(after, name => @rank(name))
       true
     }
     :refused => false
     :refused_alone(at) => {
+      proof more_are_placed(
+        before,
+        placed_before,
+        [missing[at]],
+        [placed[at]],
+        before + [missing[at]],
+        @names,
+      )
+      proof cycle_has_names(before + [missing[at]], placed_before + [placed[at]], @names)
       @is_accepted[missing[at]] = false
       false
     }
@@ -36,9 +85,20 @@ pub fn AcyclicGraph.try_add_path(edit self, path: [Size]) -> Bool {
 
 // Returns the path's edges that the graph lacks, or none if one is known to close a cycle.
 fn AcyclicGraph.missing_edges(self, path: [Size]) -> List<Edge>? {
+  claim match result {
+    some(missing) => have_same_edges(@edges + missing, @edges + edges_of(path))
+    none => has_cycle(@edges + edges_of(path))
+  }
+
   var missing = List<Edge>()
   for i in 1..path.size {
+    invariant every edge in missing { edges_of(path).has(edge) }
+    invariant every j in 1..i {
+      (@edges + missing).has(Edge { from: path[j - 1], to: path[j] })
+    }
+
     edge = Edge { from: path[i - 1], to: path[i] }
+    proof cycle_carries_over(@edges + [edge], @edges + edges_of(path), name => name)
     match @is_accepted.get(edge) {
       some(true) => {}
       some(false) => return none
@@ -51,12 +111,14 @@ fn AcyclicGraph.missing_edges(self, path: [Size]) -> List<Edge>? {
 
 // Returns the same edges between positions. A new node goes at the end that suits its edge.
 fn AcyclicGraph.place_edges(edit self, edges: [Edge]) -> List<Edge> {
-  claim every edge in result {
-    edge.from < @graph.orders.size and edge.to < @graph.orders.size
-  }
+  claim @edges == old @edges
+  claim result.size == edges.size and every i, edge in edges { is_placed(edge, result[i], @names) }
 
   var placed = List<Edge>()
-  for edge in edges {
+  for at, edge in edges {
+    invariant @edges == old @edges and placed.size == at
+    invariant every i in 0..at { is_placed(edges[i], placed[i], @names) }
+
     from = @find_or_add(edge.from, :first)
     to = @find_or_add(edge.to, :last)
     placed.push(Edge { from, to })
@@ -66,7 +128,71 @@ fn AcyclicGraph.place_edges(edit self, edges: [Edge]) -> List<Edge> {
 }
 
 fn AcyclicGraph.find_or_add(edit self, name: Size, end: End) -> Size {
+  claim @edges == old @edges and (old @names).is_prefix_of(@names)
+  claim @names.get(result) == name
+
   position = @positions.get_or_insert(name, @graph.orders.size)
-  if position == @graph.orders.size { @graph.add_node(end) }
+  if position == @graph.orders.size {
+    @graph.add_node(end)
+    @names = proof_only(@names + [name])
+  }
+
   position
+}
+
+// Where the node comes in the order, if it has an edge.
+pub spec fn AcyclicGraph.rank(self, name: Size) -> Int {
+  if @positions.get(name) is some(position) { @graph.orders[position] } else { 0 }
+}
+
+// Every edge leads to a node of a greater rank.
+pub proof fn ranks_rise(graph: AcyclicGraph) {
+  claim every edge in graph.edges { graph.rank(edge.from) < graph.rank(edge.to) }
+}
+
+spec fn are_positions(positions: Map<Size, Size>, names: [Size]) -> Bool {
+  (every name, position in positions { names.get(position) == name })
+    and every position, name in names { positions.get(name) == position }
+}
+
+// The two are the same edge, by its names and by its positions.
+spec fn is_placed(named: Edge, placed: Edge, names: [Size]) -> Bool {
+  names.get(placed.from) == named.from and names.get(placed.to) == named.to
+}
+
+spec fn are_placed(named: [Edge], placed: [Edge], names: [Size]) -> Bool {
+  (every edge in named {
+    any other in placed { is_placed(edge, other, names) }
+  })
+    and every other in placed {
+      any edge in named { is_placed(edge, other, names) }
+    }
+}
+
+spec fn have_same_edges(a: [Edge], b: [Edge]) -> Bool {
+  (every edge in a { b.has(edge) }) and every edge in b { a.has(edge) }
+}
+
+proof fn more_are_placed(
+  named: [Edge],
+  placed: [Edge],
+  more_named: [Edge],
+  more_placed: [Edge],
+  all: [Edge],
+  names: [Size],
+) {
+  require are_placed(named, placed, names), have_same_edges(named + more_named, all)
+  require more_placed.size == more_named.size,
+    every i, edge in more_named { is_placed(edge, more_placed[i], names) }
+  claim are_placed(all, placed + more_placed, names)
+
+  prove are_placed(more_named, more_placed, names)
+  prove are_placed(named + more_named, placed + more_placed, names)
+}
+
+proof fn cycle_has_names(named: [Edge], placed: [Edge], names: [Size]) {
+  require are_placed(named, placed, names)
+  claim if has_cycle(placed) { has_cycle(named) }
+
+  cycle_carries_over(placed, named, position => names.get(position) else 0)
 }

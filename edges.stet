@@ -2,6 +2,17 @@
 
 pub data Edge { from: Size, to: Size }
 
+// The edges from each node of a path to the next.
+pub spec fn edges_of(path: [Size]) -> [Edge] {
+  claim every i in 1..path.size { result.has(Edge { from: path[i - 1], to: path[i] }) }
+  claim every edge in result {
+    any i in 1..path.size { edge.from == path[i - 1] and edge.to == path[i] }
+  }
+
+  if path.size < 2 { return [] }
+  edges_of(path[..path.size - 1]) + [Edge { from: path[path.size - 2], to: path[path.size - 1] }]
+}
+
 // An edge leads from each of some nodes to the next, and from the last to the first.
 pub spec fn has_cycle(edges: [Edge]) -> Bool {
   any nodes: List<Size> { is_cycle(nodes, edges) }
