@@ -39,6 +39,15 @@ pub proof fn cycle_carries_over(edges: [Edge], others: [Edge], rename: fn(Size) 
   }
 }
 
+pub proof fn simple_path_has_no_cycle(path: [Size]) {
+  require path.all_distinct(node => node)
+  claim not has_cycle(edges_of(path))
+
+  prove every i, node in path { path.find_where(other => other == node) == i }
+
+  ranks_rule_out_cycle(edges_of(path), node => path.find_where(other => other == node) else 0)
+}
+
 // Ranks can't rise all the way round a cycle.
 pub proof fn ranks_rule_out_cycle(edges: [Edge], rank: fn(Size) -> Int) {
   require every edge in edges { rank(edge.from) < rank(edge.to) }

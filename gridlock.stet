@@ -2,6 +2,18 @@
 
 pub module
 
-part network, routes, tables, waits, safety, cycles, check, up_down, depth, rebuild, lanes
+part network
+part routes
+part tables
+part waits
+part safety
+part cycles
+part check
+part up_down
+part depth
+part rebuild
+part lanes
+part proofs/lanes
 
-import ./acyclic { AcyclicGraph }
+import ./acyclic { AcyclicGraph, ranks_rise }
+import ./edges { Edge, edges_of, has_cycle, simple_path_has_no_cycle }

@@ -27,6 +27,8 @@ RepeatedLink is Shown {
 // best assignment would, but finding the best is NP-hard.
 pub fn Network.assign_lanes(self, routes: [Route], lane_count: Size) -> List<Route>
     fails BadRoute | RepeatedLink | OutOfLanes {
+  claim never panics
+  claim terminates
   claim if succeeds {
     result.size == routes.size and every i, route in routes { has_same_path(result[i], route) }
   }
@@ -37,51 +39,74 @@ pub fn Network.assign_lanes(self, routes: [Route], lane_count: Size) -> List<Rou
 
   claim if succeeds { is_safe(result) }
   claim (fails BadRoute) == any route in routes { not @has_path(route) }
+  claim if fails BadRoute { route, .. } { @is_first_broken(route, routes) }
+  claim if fails RepeatedLink { route, link } {
+    route < routes.size and takes_twice(routes[route], link)
+  }
 
   @validate(routes)
-  lanes = choose_lanes(routes, lane_count)
-  moved = List.filled_by(routes.size, i => routes[i].in_lane(lanes[i]))
-
-  // The choice of lanes isn't proved, so the proved check has the last word.
-  verdict = @check(moved)
-  if verdict is not :safe { panic("the lanes were chosen to have no circles") }
-  moved
-}
-
-fn choose_lanes(routes: [Route], lane_count: Size) -> List<Size> fails RepeatedLink | OutOfLanes {
-  claim if succeeds {
-    result.size == routes.size
-      and every i, route in routes { route.channels.is_empty() or result[i] < lane_count }
-  }
-
-  var chosen = List<Size>.filled(routes.size, 0), graphs = List<AcyclicGraph>()
+  var placed = List<Route>(), graphs = List<AcyclicGraph>()
   for number, route in routes {
-    invariant chosen.size == routes.size and graphs.size <= lane_count
-
-    if route.channels.is_empty() { continue }
-    links = route.channels.map(channel => channel.link)
-    if first_fit(links, edit graphs) is some(lane) {
-      chosen[number] = lane
-      continue
+    invariant placed.size == number and graphs.size <= lane_count and are_lanes_of(graphs, placed)
+    invariant every i in 0..number {
+      has_same_path(placed[i], routes[i]) and is_in_one_lane(placed[i], lane_count)
     }
 
-    if first_repeat(links) is some(link) { fail RepeatedLink { route: number, link } }
-    if graphs.size == lane_count { fail OutOfLanes { route: number, lane_count } }
-    var graph = AcyclicGraph()
-    if not graph.try_add_path(links) { panic("a path with no repeats fits an empty graph") }
-    chosen[number] = graphs.size
-    graphs.push(graph)
+    spec before = graphs
+    lane = choose_lane(route, number, lane_count, edit graphs)
+    proof lanes_gain_route(before, graphs, placed, route, lane)
+    placed.push(route.in_lane(lane))
   }
 
-  chosen
+  proof acyclic_lanes_are_safe(graphs, placed)
+  placed
+}
+
+// Adds a route's waits to the graph of the lowest lane that will take them, which may be a new one.
+fn choose_lane(
+  route: Route,
+  number: Size,
+  lane_count: Size,
+  edit graphs: List<AcyclicGraph>,
+) -> Size fails RepeatedLink | OutOfLanes {
+  proved require graphs.size <= lane_count
+  claim graphs.size <= lane_count
+  claim if succeeds { is_added(links_of(route), result, old graphs, graphs) }
+  claim if succeeds and not route.channels.is_empty() { result < graphs.size }
+  claim if fails RepeatedLink { route: named, link } {
+    named == number and takes_twice(route, link)
+  }
+
+  if route.channels.is_empty() { return 0 }
+  links = route.channels.map(channel => channel.link)
+  prove links == links_of(route)
+  if first_fit(links, edit graphs) is some(lane) { return lane }
+  if first_repeat(links) is some(link) { fail RepeatedLink { route: number, link } }
+  if graphs.size == lane_count { fail OutOfLanes { route: number, lane_count } }
+
+  var graph = AcyclicGraph()
+  proof simple_path_has_no_cycle(links)
+  prove graph.edges + edges_of(links) == edges_of(links)
+  if not graph.try_add_path(links) { panic("a path with no repeats fits an empty graph") }
+  graphs.push(graph)
+  graphs.size - 1
 }
 
 // Adds a route's waits to the first lane's graph that will take them, and returns that lane.
 fn first_fit(links: [Size], edit graphs: List<AcyclicGraph>) -> Size? {
   claim graphs.size == old graphs.size
-  claim if result is some(lane) { lane < graphs.size }
+  claim if result is some(lane) {
+    lane < graphs.size and is_added(links, lane, old graphs, graphs)
+  }
+
+  claim if result is none {
+    every lane, graph in graphs { graph.edges == (old graphs)[lane].edges }
+  }
 
   for lane in 0..graphs.size {
+    invariant graphs.size == old graphs.size
+    invariant every other, graph in graphs { graph.edges == (old graphs)[other].edges }
+
     if graphs[lane].try_add_path(links) { return lane }
   }
 
@@ -89,8 +114,20 @@ fn first_fit(links: [Size], edit graphs: List<AcyclicGraph>) -> Size? {
 }
 
 fn first_repeat(links: [Size]) -> Size? {
+  claim match result {
+    some(link) => any j in 0..links.size {
+      links[j] == link and any i in 0..j { links[i] == link }
+    }
+    none => links.all_distinct(link => link)
+  }
+
   var seen = Set<Size>()
-  for link in links {
+  for at, link in links {
+    invariant (every i in 0..at { seen.has(links[i]) }) and links[..at].all_distinct(each => each)
+    invariant every earlier in seen {
+      any i in 0..at { links[i] == earlier }
+    }
+
     if not seen.add(link) { return link }
   }
 
@@ -98,6 +135,8 @@ fn first_repeat(links: [Size]) -> Size? {
 }
 
 fn Route.in_lane(self, lane: Size) -> Route {
+  claim result == moved_to(self, lane)
+
   Route { from: @from, to: @to, channels: @channels.map(channel => Channel { ..channel, lane }) }
 }
 
@@ -112,5 +151,18 @@ pub spec fn has_same_path(a: Route, b: Route) -> Bool {
 pub spec fn is_in_one_lane(route: Route, lane_count: Size) -> Bool {
   every channel in route.channels {
     channel.lane == route.channels[0].lane and channel.lane < lane_count
+  }
+}
+
+// The same path, wholly in this lane.
+pub spec fn moved_to(route: Route, lane: Size) -> Route {
+  claim has_same_path(result, route) and every channel in result.channels { channel.lane == lane }
+
+  Route { ..route, channels: route.channels.map(channel => Channel { link: channel.link, lane }) }
+}
+
+pub spec fn takes_twice(route: Route, link: Size) -> Bool {
+  any j in 0..route.channels.size {
+    route.channels[j].link == link and any i in 0..j { route.channels[i].link == link }
   }
 }

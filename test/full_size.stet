@@ -70,7 +70,9 @@ fn run(name: Str, network: Network, lane_count: Size) {
 
   in_lanes = network.assign_lanes(routes, lane_count)
   lap(edit start, "moved the routes into {lane_count} lanes")
-  if in_lanes.size != pair_count { fail Wrong { job: "assign_lanes" } }
+  if in_lanes.size != pair_count or network.check(in_lanes) is not :safe {
+    fail Wrong { job: "assign_lanes" }
+  }
 
   rebuilt = UpDown(network, 0).routes()
   lap(edit start, "rebuilt the routes")
