@@ -15,10 +15,10 @@ pub spec fn edges_of(path: [Size]) -> [Edge] {
 
 // An edge leads from each of some nodes to the next, and from the last to the first.
 pub spec fn has_cycle(edges: [Edge]) -> Bool {
-  any nodes: List<Size> { is_cycle(nodes, edges) }
+  any nodes: List<Size> { is_cycle_of(nodes, edges) }
 }
 
-pub spec fn is_cycle(nodes: [Size], edges: [Edge]) -> Bool {
+pub spec fn is_cycle_of(nodes: [Size], edges: [Edge]) -> Bool {
   nodes.size > 0
     and (every i in 1..nodes.size { edges.has(Edge { from: nodes[i - 1], to: nodes[i] }) })
     and edges.has(Edge { from: nodes[nodes.size - 1], to: nodes[0] })
@@ -33,9 +33,9 @@ pub proof fn cycle_carries_over(edges: [Edge], others: [Edge], rename: fn(Size) 
   claim if has_cycle(edges) { has_cycle(others) }
 
   prove every nodes: List<Size> {
-    if is_cycle(nodes, edges) { has_cycle(others) }
+    if is_cycle_of(nodes, edges) { has_cycle(others) }
   } by {
-    prove is_cycle(nodes.map(node => rename(node)), others)
+    prove is_cycle_of(nodes.map(node => rename(node)), others)
   }
 }
 
@@ -53,8 +53,8 @@ pub proof fn ranks_rule_out_cycle(edges: [Edge], rank: fn(Size) -> Int) {
   require every edge in edges { rank(edge.from) < rank(edge.to) }
   claim not has_cycle(edges)
 
-  prove every nodes: List<Size> { not is_cycle(nodes, edges) } by {
-    if is_cycle(nodes, edges) {
+  prove every nodes: List<Size> { not is_cycle_of(nodes, edges) } by {
+    if is_cycle_of(nodes, edges) {
       prove every i in 0..nodes.size { rank(nodes[0]) <= rank(nodes[i]) }
     }
   }

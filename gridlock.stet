@@ -16,4 +16,4 @@ part lanes
 part proofs/lanes
 
 import ./acyclic { AcyclicGraph, ranks_rise }
-import ./edges { Edge, edges_of, has_cycle, simple_path_has_no_cycle }
+import ./edges { Edge, edges_of, has_cycle, is_cycle_of, simple_path_has_no_cycle }

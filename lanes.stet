@@ -38,23 +38,54 @@ pub fn Network.assign_lanes(self, routes: [Route], lane_count: Size) -> List<Rou
   }
 
   claim if succeeds { is_safe(result) }
+  claim if succeeds { is_assignment(result, routes, lane_count) }
+
+  spec are_valid = every route in routes { @has_path(route) }
+
+  // It succeeds whenever each route in turn has a lane that it fits in.
+  claim succeeds
+    == (are_valid and any answer: List<Route> { is_assignment(answer, routes, lane_count) })
+
+  // So it never refuses routes that could all share a lane, or that could each have their own.
+  claim if are_valid and lane_count > 0 and is_safe(routes.map(route => moved_to(route, 0))) {
+    succeeds
+  }
+
+  claim if fails OutOfLanes { route, .. } { lane_count <= route < routes.size }
+
+  // Each failure is true of the route that it names.
   claim (fails BadRoute) == any route in routes { not @has_path(route) }
   claim if fails BadRoute { route, .. } { @is_first_broken(route, routes) }
   claim if fails RepeatedLink { route, link } {
     route < routes.size and takes_twice(routes[route], link)
   }
 
+  claim if fails OutOfLanes { route, lane_count: count } {
+    count == lane_count and route < routes.size and any earlier: List<Route> {
+      is_assignment(earlier, routes[..route], lane_count)
+        and is_left_out(routes[route], earlier, lane_count)
+    }
+  }
+
   @validate(routes)
   var placed = List<Route>(), graphs = List<AcyclicGraph>()
   for number, route in routes {
-    invariant placed.size == number and graphs.size <= lane_count and are_lanes_of(graphs, placed)
+    invariant placed.size == number
+      and graphs.size <= min(lane_count, number)
+      and are_lanes_of(graphs, placed)
     invariant every i in 0..number {
       has_same_path(placed[i], routes[i]) and is_in_one_lane(placed[i], lane_count)
     }
 
+    invariant is_assignment(placed, routes[..number], lane_count)
+
     spec before = graphs
+    proof full_lanes_are_unsafe(graphs, placed, route)
+    proof refusal_is_final(graphs, placed, routes, lane_count)
     lane = choose_lane(route, number, lane_count, edit graphs)
     proof lanes_gain_route(before, graphs, placed, route, lane)
+    proof acyclic_lanes_are_safe(graphs, placed + [moved_to(route, lane)])
+    proof assignment_grows(placed, routes, lane, lane_count)
     placed.push(route.in_lane(lane))
   }
 
@@ -70,7 +101,15 @@ fn choose_lane(
   edit graphs: List<AcyclicGraph>,
 ) -> Size fails RepeatedLink | OutOfLanes {
   proved require graphs.size <= lane_count
-  claim graphs.size <= lane_count
+  claim graphs.size <= min(lane_count, old graphs.size + 1)
+  claim if succeeds { are_full(result, links_of(route), old graphs) }
+  claim if fails { not route.channels.is_empty() }
+  claim if fails OutOfLanes { route: named, lane_count: count } {
+    named == number
+      and count == lane_count == old graphs.size
+      and are_full(lane_count, links_of(route), old graphs)
+  }
+
   claim if succeeds { is_added(links_of(route), result, old graphs, graphs) }
   claim if succeeds and not route.channels.is_empty() { result < graphs.size }
   claim if fails RepeatedLink { route: named, link } {
@@ -95,6 +134,7 @@ fn choose_lane(
 // Adds a route's waits to the first lane's graph that will take them, and returns that lane.
 fn first_fit(links: [Size], edit graphs: List<AcyclicGraph>) -> Size? {
   claim graphs.size == old graphs.size
+  claim are_full(result else graphs.size, links, old graphs)
   claim if result is some(lane) {
     lane < graphs.size and is_added(links, lane, old graphs, graphs)
   }
@@ -104,7 +144,7 @@ fn first_fit(links: [Size], edit graphs: List<AcyclicGraph>) -> Size? {
   }
 
   for lane in 0..graphs.size {
-    invariant graphs.size == old graphs.size
+    invariant graphs.size == old graphs.size and are_full(lane, links, old graphs)
     invariant every other, graph in graphs { graph.edges == (old graphs)[other].edges }
 
     if graphs[lane].try_add_path(links) { return lane }
@@ -152,6 +192,35 @@ pub spec fn is_in_one_lane(route: Route, lane_count: Size) -> Bool {
   every channel in route.channels {
     channel.lane == route.channels[0].lane and channel.lane < lane_count
   }
+}
+
+// Each route has been put in the lowest lane in which it's safe beside those before it.
+pub spec fn is_assignment(placed: [Route], routes: [Route], lane_count: Size) -> Bool {
+  placed.size == routes.size
+    and every i, route in routes { is_in_lowest_lane(placed[i], route, placed[..i], lane_count) }
+}
+
+pub spec fn is_in_lowest_lane(
+  moved: Route,
+  route: Route,
+  earlier: [Route],
+  lane_count: Size,
+) -> Bool {
+  opaque
+  first = moved.channels.first() else return moved == route
+  first.lane < lane_count
+    and moved == moved_to(route, first.lane)
+    and fits(route, first.lane, earlier)
+    and every lower in 0..first.lane { not fits(route, lower, earlier) }
+}
+
+// The route needs a lane, and fits in none of them.
+pub spec fn is_left_out(route: Route, earlier: [Route], lane_count: Size) -> Bool {
+  route.channels.size > 0 and every lane in 0..lane_count { not fits(route, lane, earlier) }
+}
+
+pub spec fn fits(route: Route, lane: Size, earlier: [Route]) -> Bool {
+  is_safe(earlier + [moved_to(route, lane)])
 }
 
 // The same path, wholly in this lane.

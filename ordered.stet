@@ -5,7 +5,7 @@
 
 part proofs/ordered
 
-import ./edges { Edge, cycle_carries_over, has_cycle, is_cycle }
+import ./edges { Edge, cycle_carries_over, has_cycle, is_cycle_of }
 
 // Each list has an item for each node.
 pub type OrderedGraph {

@@ -88,3 +88,166 @@ proof fn acyclic_lanes_are_safe(graphs: [AcyclicGraph], routes: [Route]) {
     0
   })
 }
+
+// The path would close a cycle in each of the first `count` lanes.
+spec fn are_full(count: Int, links: [Size], graphs: [AcyclicGraph]) -> Bool {
+  count <= graphs.size
+    and every lane in 0..count { has_cycle(graphs[lane].edges + edges_of(links)) }
+}
+
+proof fn cycle_is_unsafe(lane: Size, edges: [Edge], routes: [Route]) {
+  require are_made_in(lane, edges, routes)
+  claim if has_cycle(edges) { not is_safe(routes) }
+
+  prove every links: List<Size> {
+    if is_cycle_of(links, edges) { not is_safe(routes) }
+  } by {
+    channels = links.map(link => Channel { link, lane })
+    prove every i in 0..links.size {
+      wait_after(channels, i) == wait_in(lane, Edge {
+        from: links[i],
+        to: links[if i + 1 < links.size { i + 1 } else { 0 }],
+      })
+    }
+
+    prove is_circle(channels, routes)
+  }
+}
+
+proof fn full_lanes_are_unsafe(graphs: [AcyclicGraph], placed: [Route], route: Route) {
+  require are_lanes_of(graphs, placed), graphs.size <= 1 << 48
+  claim every lane in 0..graphs.size {
+    if has_cycle(graphs[lane].edges + edges_of(links_of(route))) { not fits(route, lane, placed) }
+  } by {
+    route_makes_its_edges(route, lane)
+    prove are_made_in(lane, graphs[lane].edges, placed + [moved_to(route, lane)])
+    prove are_made_in(lane, edges_of(links_of(route)), placed + [moved_to(route, lane)])
+    cycle_is_unsafe(
+      lane,
+      graphs[lane].edges + edges_of(links_of(route)),
+      placed + [moved_to(route, lane)],
+    )
+  }
+}
+
+// The hops from one use of a link up to the next are a circle.
+proof fn repeat_is_unsafe(route: Route, link: Size, lane: Size, routes: [Route]) {
+  require routes.has(moved_to(route, lane))
+  claim if takes_twice(route, link) { not is_safe(routes) }
+
+  links = links_of(route)
+  prove every j in 0..links.size {
+    every i in 0..j {
+      if links[i] == links[j] { has_cycle(edges_of(links)) }
+    }
+  } by {
+    prove is_cycle_of(links[i..j], edges_of(links))
+  }
+
+  route_makes_its_edges(route, lane)
+  cycle_is_unsafe(lane, edges_of(links), routes)
+}
+
+proof fn assignment_grows(placed: [Route], routes: [Route], lane: Size, lane_count: Size) {
+  require placed.size < routes.size, is_assignment(placed, routes[..placed.size], lane_count)
+
+  spec route = routes[placed.size]
+
+  require route.channels.size == 0 or lane < lane_count
+  require fits(route, lane, placed), every lower in 0..lane { not fits(route, lower, placed) }
+
+  claim is_assignment(placed + [moved_to(route, lane)], routes[..placed.size + 1], lane_count)
+
+  prove is_in_lowest_lane(moved_to(route, lane), route, placed, lane_count)
+  prove every i in 0..=placed.size { (placed + [moved_to(route, lane)])[..i] == placed[..i] }
+}
+
+// Each route has just one lowest lane, so any two assignments agree as far as both go.
+proof fn assignments_agree(
+  placed: [Route],
+  answer: [Route],
+  routes: [Route],
+  lane_count: Size,
+  count: Int,
+) {
+  require 0 <= count <= placed.size <= routes.size
+  require is_assignment(placed, routes[..placed.size], lane_count),
+    is_assignment(answer, routes, lane_count)
+  claim answer[..count] == placed[..count]
+  decreases count
+
+  if count > 0 {
+    assignments_agree(placed, answer, routes, lane_count, count - 1)
+    lowest_lane_is_unique(
+      placed[count - 1],
+      answer[count - 1],
+      routes[count - 1],
+      placed[..count - 1],
+      lane_count,
+    )
+  }
+}
+
+proof fn lowest_lane_is_unique(
+  a: Route,
+  b: Route,
+  route: Route,
+  earlier: [Route],
+  lane_count: Size,
+) {
+  require is_in_lowest_lane(a, route, earlier, lane_count),
+    is_in_lowest_lane(b, route, earlier, lane_count)
+  claim a == b
+}
+
+// If the next route can't be placed, there's no assignment, and one lane wouldn't have been enough.
+proof fn refusal_is_final(
+  graphs: [AcyclicGraph],
+  placed: [Route],
+  routes: [Route],
+  lane_count: Size,
+) {
+  require placed.size < routes.size, is_assignment(placed, routes[..placed.size], lane_count)
+  require are_lanes_of(graphs, placed), every i, moved in placed { has_same_path(moved, routes[i]) }
+
+  spec route = routes[placed.size]
+  spec has_repeat = any link: Size { takes_twice(route, link) }
+  spec in_one_lane = routes.map(each => moved_to(each, 0))
+
+  claim every answer: List<Route> {
+    if has_repeat or is_left_out(route, placed, lane_count) {
+      not is_assignment(answer, routes, lane_count)
+    }
+  } by {
+    if is_assignment(answer, routes, lane_count) {
+      assignments_agree(placed, answer, routes, lane_count, placed.size)
+      prove is_in_lowest_lane(answer[placed.size], route, placed, lane_count)
+      lane = answer[placed.size].channels[0].lane
+      prove lane < lane_count and fits(route, lane, placed)
+      prove every link: Size { not takes_twice(route, link) } by {
+        repeat_is_unsafe(route, link, lane, placed + [moved_to(route, lane)])
+      }
+    }
+  }
+
+  claim every link: Size {
+    if takes_twice(route, link) { not is_safe(in_one_lane) }
+  } by {
+    prove in_one_lane[placed.size] == moved_to(route, 0)
+    repeat_is_unsafe(route, link, 0, in_one_lane)
+  }
+
+  claim if are_full(1, links_of(route), graphs) { not is_safe(in_one_lane) } by {
+    route_makes_its_edges(route, 0)
+    prove in_one_lane[placed.size] == moved_to(route, 0)
+    prove every edge in graphs[0].edges {
+      every i, moved in placed {
+        if makes(moved, wait_in(0, edge)) { makes(in_one_lane[i], wait_in(0, edge)) }
+      }
+    }
+
+    prove are_made_in(0, graphs[0].edges, placed)
+    prove are_made_in(0, graphs[0].edges, in_one_lane)
+    cycle_is_unsafe(0, graphs[0].edges + edges_of(links_of(route)), in_one_lane)
+  }
+}

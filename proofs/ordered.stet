@@ -188,7 +188,7 @@ proof fn way_back_closes_cycle(edge: Edge, successors: [List<Size>], orders: [In
 
     walk_rises(walk.nodes, orders, edges)
     pigeonhole_in_range(walk.nodes, node => node, 0, orders.size)
-    prove is_cycle(walk.nodes, edges + [edge])
+    prove is_cycle_of(walk.nodes, edges + [edge])
   }
 }
 
