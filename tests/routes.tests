@@ -43,3 +43,9 @@ test "a broken route is named, with what's wrong with it" {
   (broken, message) = each(cases)
   expect line().validate([along(0, 1, [0]), broken]) fails problem and "{problem}" == message
 }
+
+test "a missing node or link is named" {
+  expect line().route([0, 3]) fails problem and "{problem}" == "the network has no node 3"
+  expect line().route([1, 2, 0]) fails problem
+    and "{problem}" == "no link leads from node 2 to node 0"
+}

@@ -39,3 +39,8 @@ test "two-way links have to reach every node" {
   expect UpDown(Network(4, two_way([(0, 1), (2, 3)])), 0) fails NotConnected { node: 2 }
   expect UpDown(one_way_ring(3), 1) fails NotConnected { node: 0 }
 }
+
+test "a node that's cut off is named" {
+  expect UpDown(Network(3, two_way([(0, 1)])), 0) fails problem
+    and "{problem}" == "no path of two-way links joins node 2 to the root"
+}
