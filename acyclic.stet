@@ -92,7 +92,6 @@ fn AcyclicGraph.missing_edges(self, path: [Size]) -> List<Edge>? {
 
   var missing = List<Edge>()
   for i in 1..path.size {
-    invariant every edge in missing { edges_of(path).has(edge) }
     invariant every j in 1..i {
       (@edges + missing).has(Edge { from: path[j - 1], to: path[j] })
     }
@@ -117,7 +116,6 @@ fn AcyclicGraph.place_edges(edit self, edges: [Edge]) -> List<Edge> {
   var placed = List<Edge>()
   for at, edge in edges {
     invariant @edges == old @edges and placed.size == at
-    invariant every i in 0..at { is_placed(edges[i], placed[i], @names) }
 
     from = @find_or_add(edge.from, :first)
     to = @find_or_add(edge.to, :last)
@@ -185,9 +183,6 @@ proof fn more_are_placed(
   require more_placed.size == more_named.size,
     every i, edge in more_named { is_placed(edge, more_placed[i], names) }
   claim are_placed(all, placed + more_placed, names)
-
-  prove are_placed(more_named, more_placed, names)
-  prove are_placed(named + more_named, placed + more_placed, names)
 }
 
 proof fn cycle_has_names(named: [Edge], placed: [Edge], names: [Size]) {

@@ -71,10 +71,6 @@ proof fn higher_is_no_farther(up_down: UpDown, walk: List<Size>, a: Size, b: Siz
   }
 
   before = walk[walk.size - 2]
-  prove up_down.network.joins(before, a)
-  prove any parent, above in up_down.places {
-    above <= up_down.places[before] and up_down.network.joins(parent, b)
-  }
 
   prove every parent in 0..up_down.places.size {
     if up_down.places[parent] <= up_down.places[before] and up_down.network.joins(parent, b) {

@@ -43,8 +43,6 @@ pub proof fn simple_path_has_no_cycle(path: [Size]) {
   require path.all_distinct(node => node)
   claim not has_cycle(edges_of(path))
 
-  prove every i, node in path { path.find_where(other => other == node) == i }
-
   ranks_rule_out_cycle(edges_of(path), node => path.find_where(other => other == node) else 0)
 }
 

@@ -73,9 +73,6 @@ pub fn Network.assign_lanes(self, routes: [Route], lane_count: Size) -> List<Rou
     invariant placed.size == number
       and graphs.size <= min(lane_count, number)
       and are_lanes_of(graphs, placed)
-    invariant every i in 0..number {
-      has_same_path(placed[i], routes[i]) and is_in_one_lane(placed[i], lane_count)
-    }
 
     invariant is_assignment(placed, routes[..number], lane_count)
 
@@ -89,7 +86,6 @@ pub fn Network.assign_lanes(self, routes: [Route], lane_count: Size) -> List<Rou
     placed.push(route.in_lane(lane))
   }
 
-  proof acyclic_lanes_are_safe(graphs, placed)
   placed
 }
 
@@ -118,14 +114,12 @@ fn choose_lane(
 
   if route.channels.is_empty() { return 0 }
   links = route.channels.map(channel => channel.link)
-  prove links == links_of(route)
   if first_fit(links, edit graphs) is some(lane) { return lane }
   if first_repeat(links) is some(link) { fail RepeatedLink { route: number, link } }
   if graphs.size == lane_count { fail OutOfLanes { route: number, lane_count } }
 
   var graph = AcyclicGraph()
   proof simple_path_has_no_cycle(links)
-  prove graph.edges + edges_of(links) == edges_of(links)
   if not graph.try_add_path(links) { panic("a path with no repeats fits an empty graph") }
   graphs.push(graph)
   graphs.size - 1
@@ -144,9 +138,6 @@ fn first_fit(links: [Size], edit graphs: List<AcyclicGraph>) -> Size? {
   }
 
   for lane in 0..graphs.size {
-    invariant graphs.size == old graphs.size and are_full(lane, links, old graphs)
-    invariant every other, graph in graphs { graph.edges == (old graphs)[other].edges }
-
     if graphs[lane].try_add_path(links) { return lane }
   }
 
@@ -163,7 +154,6 @@ fn first_repeat(links: [Size]) -> Size? {
 
   var seen = Set<Size>()
   for at, link in links {
-    invariant (every i in 0..at { seen.has(links[i]) }) and links[..at].all_distinct(each => each)
     invariant every earlier in seen {
       any i in 0..at { links[i] == earlier }
     }

@@ -35,7 +35,6 @@ pub fn Network.new(node_count: Size, take links: List<Link>) -> Network fails Un
 
   var numbers = Map<Link, Size>()
   for number, link in links {
-    invariant every i in 0..number { numbers.get(links[i]) is some(first) and first <= i }
     invariant every seen, first in numbers { first < number and links[first] == seen }
 
     if link.from >= node_count { fail UnknownNode { node: link.from } }

@@ -73,8 +73,6 @@ pub fn OrderedGraph.try_add(edit self, edges: [Edge]) -> Outcome {
       continue
     }
 
-    proof cycle_carries_over(@edges + [edge], before + edges, node => node)
-
     // Removing edges leaves the order valid. The cycle may have needed them, so the edge that
     // closed it is tried again by itself.
     for left in reverse 0..at {
@@ -116,7 +114,6 @@ fn OrderedGraph.make_room_for(edit self, edge: Edge) -> Bool {
 
   if @orders[edge.from] < @orders[edge.to] { return true }
 
-  proof lists_match_edges(self)
   later = search(edge.to, edge.from, :forward, @successors, @orders, edit @is_found) else {
     proof way_back_closes_cycle(edge, @successors, @orders, @edges)
     return false
@@ -159,7 +156,6 @@ fn search(
   is_found[start] = true
   has_reached_end = spread(edit found, end, direction, neighbors, orders, edit is_found)
   for at, node in found {
-    invariant is_found.size == orders.size
     invariant every other, mark in is_found {
       not mark or any i in at..found.size { found[i] == other }
     }
@@ -200,17 +196,14 @@ fn spread(
   limit = orders[end]
   var at: Size = 0
   while found.get(at) is some(node) {
-    invariant at <= found.size and is_region(found, start, end, direction, neighbors, orders)
-    invariant is_found.size == orders.size and are_marked(found, is_found)
+    // `found` is the queue too, and the nodes before `at` are done.
     invariant are_expanded(found[..at], found, end, direction, neighbors, orders)
+    invariant is_found.size == orders.size and are_marked(found, is_found)
     decreases found.size - at + is_found.count(mark => not mark)
 
     spec left = found.size + is_found.count(mark => not mark)
     for done, next in neighbors[node] {
-      invariant at < found.size and found[at] == node
       invariant is_region(found, start, end, direction, neighbors, orders)
-      invariant is_found.size == orders.size and are_marked(found, is_found)
-      invariant are_expanded(found[..at], found, end, direction, neighbors, orders)
       invariant every i in 0..done { is_passed(neighbors[node][i], found, end, direction, orders) }
       invariant found.size + is_found.count(mark => not mark) == left
 
@@ -245,7 +238,6 @@ fn share_out(earlier: [Size], later: [Size], edit orders: List<Int>) {
   proof pool_is_sorted_orders(earlier, later, before, pool)
   for at, node in moved {
     invariant orders.size == before.size and every i in 0..at { orders[moved[i]] == pool[i] }
-    invariant every other in 0..orders.size { moved.has(other) or orders[other] == before[other] }
 
     orders[node] = pool[at]
   }

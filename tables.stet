@@ -48,7 +48,6 @@ fn Network.follow_entry(self, entry: Entry, table: Map<Entry, Channel>) -> Route
   if entry.node >= @node_count { fail BadEntry { entry, fault: :unknown_node } }
   var route = Route { from: entry.node, to: entry.node, channels: [] }
   while route.to != entry.destination {
-    invariant route.from == entry.node and @has_path(route)
     invariant @obeys_table(route, entry.destination, table)
     invariant every whole: Route {
       if @is_traced(whole, entry, table) {

@@ -100,7 +100,6 @@ fn search_from(root: Size, network: Network) -> List<Size?> {
   places[root] = 0
   var at: Size = 0
   while at < queue.size {
-    invariant places.size == network.node_count and places[root] == 0 and at <= queue.size
     invariant is_queue(queue, places) and has_parents(places, root, network)
     invariant are_found_by(at, queue.size - 1, places, network)
     invariant is_expanded_in_turn(queue[..at], neighbors, places, network)

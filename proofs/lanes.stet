@@ -62,13 +62,7 @@ proof fn lanes_gain_route(
   claim are_lanes_of(after, placed + [moved_to(route, lane)])
 
   route_makes_its_edges(route, lane)
-  prove is_recorded(moved_to(route, lane), after)
   prove every earlier in placed { is_recorded(earlier, after) }
-  prove every other in 0..after.size {
-    are_made_in(other, edges_in(other, before), placed + [moved_to(route, lane)])
-  }
-
-  prove are_made_in(lane, edges_of(links_of(route)), placed + [moved_to(route, lane)])
 }
 
 // No wait leaves its lane, so each lane's own order will do for ranking its channels.
@@ -76,6 +70,7 @@ proof fn acyclic_lanes_are_safe(graphs: [AcyclicGraph], routes: [Route]) {
   require are_lanes_of(graphs, routes)
   claim is_safe(routes)
 
+  // Within a lane, each wait leads to a link of a greater rank.
   prove every graph in graphs {
     every edge in graph.edges { graph.rank(edge.from) < graph.rank(edge.to) }
   } by {
@@ -103,12 +98,6 @@ proof fn cycle_is_unsafe(lane: Size, edges: [Edge], routes: [Route]) {
     if is_cycle_of(links, edges) { not is_safe(routes) }
   } by {
     channels = links.map(link => Channel { link, lane })
-    prove every i in 0..links.size {
-      wait_after(channels, i) == wait_in(lane, Edge {
-        from: links[i],
-        to: links[if i + 1 < links.size { i + 1 } else { 0 }],
-      })
-    }
 
     prove is_circle(channels, routes)
   }
@@ -119,9 +108,6 @@ proof fn full_lanes_are_unsafe(graphs: [AcyclicGraph], placed: [Route], route: R
   claim every lane in 0..graphs.size {
     if has_cycle(graphs[lane].edges + edges_of(links_of(route))) { not fits(route, lane, placed) }
   } by {
-    route_makes_its_edges(route, lane)
-    prove are_made_in(lane, graphs[lane].edges, placed + [moved_to(route, lane)])
-    prove are_made_in(lane, edges_of(links_of(route)), placed + [moved_to(route, lane)])
     cycle_is_unsafe(
       lane,
       graphs[lane].edges + edges_of(links_of(route)),
@@ -144,7 +130,6 @@ proof fn repeat_is_unsafe(route: Route, link: Size, lane: Size, routes: [Route])
     prove is_cycle_of(links[i..j], edges_of(links))
   }
 
-  route_makes_its_edges(route, lane)
   cycle_is_unsafe(lane, edges_of(links), routes)
 }
 
@@ -157,9 +142,6 @@ proof fn assignment_grows(placed: [Route], routes: [Route], lane: Size, lane_cou
   require fits(route, lane, placed), every lower in 0..lane { not fits(route, lower, placed) }
 
   claim is_assignment(placed + [moved_to(route, lane)], routes[..placed.size + 1], lane_count)
-
-  prove is_in_lowest_lane(moved_to(route, lane), route, placed, lane_count)
-  prove every i in 0..=placed.size { (placed + [moved_to(route, lane)])[..i] == placed[..i] }
 }
 
 // Each route has just one lowest lane, so any two assignments agree as far as both go.
@@ -178,26 +160,7 @@ proof fn assignments_agree(
 
   if count > 0 {
     assignments_agree(placed, answer, routes, lane_count, count - 1)
-    lowest_lane_is_unique(
-      placed[count - 1],
-      answer[count - 1],
-      routes[count - 1],
-      placed[..count - 1],
-      lane_count,
-    )
   }
-}
-
-proof fn lowest_lane_is_unique(
-  a: Route,
-  b: Route,
-  route: Route,
-  earlier: [Route],
-  lane_count: Size,
-) {
-  require is_in_lowest_lane(a, route, earlier, lane_count),
-    is_in_lowest_lane(b, route, earlier, lane_count)
-  claim a == b
 }
 
 // If the next route can't be placed, there's no assignment, and one lane wouldn't have been enough.
@@ -221,9 +184,7 @@ proof fn refusal_is_final(
   } by {
     if is_assignment(answer, routes, lane_count) {
       assignments_agree(placed, answer, routes, lane_count, placed.size)
-      prove is_in_lowest_lane(answer[placed.size], route, placed, lane_count)
       lane = answer[placed.size].channels[0].lane
-      prove lane < lane_count and fits(route, lane, placed)
       prove every link: Size { not takes_twice(route, link) } by {
         repeat_is_unsafe(route, link, lane, placed + [moved_to(route, lane)])
       }
@@ -233,21 +194,16 @@ proof fn refusal_is_final(
   claim every link: Size {
     if takes_twice(route, link) { not is_safe(in_one_lane) }
   } by {
-    prove in_one_lane[placed.size] == moved_to(route, 0)
     repeat_is_unsafe(route, link, 0, in_one_lane)
   }
 
   claim if are_full(1, links_of(route), graphs) { not is_safe(in_one_lane) } by {
-    route_makes_its_edges(route, 0)
-    prove in_one_lane[placed.size] == moved_to(route, 0)
     prove every edge in graphs[0].edges {
       every i, moved in placed {
         if makes(moved, wait_in(0, edge)) { makes(in_one_lane[i], wait_in(0, edge)) }
       }
     }
 
-    prove are_made_in(0, graphs[0].edges, placed)
-    prove are_made_in(0, graphs[0].edges, in_one_lane)
     cycle_is_unsafe(0, graphs[0].edges + edges_of(links_of(route)), in_one_lane)
   }
 }

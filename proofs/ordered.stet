@@ -65,13 +65,6 @@ spec fn has_edges(neighbors: [List<Size>], edges: [Edge], direction: Direction) 
     }
 }
 
-proof fn lists_match_edges(graph: OrderedGraph) {
-  claim has_edges(graph.successors, graph.edges, :forward)
-  claim has_edges(graph.predecessors, graph.edges, :backward)
-  claim are_neighbors(graph.successors, graph.orders.size)
-  claim are_neighbors(graph.predecessors, graph.orders.size)
-}
-
 // Unlike a list in code, this can always be made longer.
 spec data Walk { nodes: List<Size> }
 
@@ -182,13 +175,8 @@ proof fn way_back_closes_cycle(edge: Edge, successors: [List<Size>], orders: [In
   prove every walk: Walk {
     if is_walk(walk.nodes, successors, edge.to, edge.from) { has_cycle(edges + [edge]) }
   } by {
-    prove every i in 1..walk.nodes.size {
-      edges.has(Edge { from: walk.nodes[i - 1], to: walk.nodes[i] })
-    }
-
     walk_rises(walk.nodes, orders, edges)
     pigeonhole_in_range(walk.nodes, node => node, 0, orders.size)
-    prove is_cycle_of(walk.nodes, edges + [edge])
   }
 }
 
@@ -277,14 +265,6 @@ proof fn pool_is_sorted_orders(earlier: [Size], later: [Size], orders: [Int], po
 
   claim (earlier + later).all_distinct(node => node)
   claim is_pool(pool, earlier + later, orders)
-
-  unsorted = (earlier + later).map(node => orders[node])
-  prove (earlier + later).all_distinct(node => node)
-  prove unsorted.all_distinct(order => order)
-  permutation_distinct(pool, unsorted, order => order)
-  permutation_size(pool, unsorted)
-  prove every order in unsorted { pool.has(order) }
-  prove every order in pool { unsorted.has(order) }
 }
 
 proof fn pool_is_shared_out(
@@ -305,9 +285,6 @@ proof fn pool_is_shared_out(
   claim is_shared_out(earlier, later, before, after)
 
   prove every i, node in earlier { moved[i] == node and after[node] == pool[i] }
-  prove every i, node in later {
-    moved[earlier.size + i] == node and after[node] == pool[earlier.size + i]
-  }
 
   prove every i, node in earlier { pool[i] <= before[node] } by {
     first_of_pool_are_least(earlier.map(each => before[each]), pool, i)
@@ -368,8 +345,9 @@ proof fn order_is_mended(
     reached_is_earlier(predecessors, before, edges, edge.from, node)
   }
 
-  prove every node in earlier { before[edge.to] <= after[node] <= before[edge.from] }
-  prove every node in later { before[edge.to] <= after[node] <= before[edge.from] }
+  // The moved nodes stay within the span, since they only trade orders.
+  prove every node in earlier + later { before[edge.to] <= after[node] <= before[edge.from] }
+
   prove every other in edges {
     if later.has(other.from) { later.has(other.to) or before[edge.from] < before[other.to] }
   }
@@ -391,12 +369,6 @@ proof fn reached_is_later(
   require is_topological(orders, edges), has_edges(successors, edges, :forward)
   require start < orders.size, node < orders.size, reaches(successors, start, node)
   claim orders[start] <= orders[node]
-
-  prove every walk: Walk {
-    if is_walk(walk.nodes, successors, start, node) { orders[start] <= orders[node] }
-  } by {
-    walk_rises(walk.nodes, orders, edges)
-  }
 }
 
 proof fn reached_is_earlier(
@@ -409,10 +381,4 @@ proof fn reached_is_earlier(
   require is_topological(orders, edges), has_edges(predecessors, edges, :backward)
   require start < orders.size, node < orders.size, reaches(predecessors, start, node)
   claim orders[node] <= orders[start]
-
-  prove every walk: Walk {
-    if is_walk(walk.nodes, predecessors, start, node) { orders[node] <= orders[start] }
-  } by {
-    walk_rises(walk.nodes.reversed(), orders, edges)
-  }
 }
