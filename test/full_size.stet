@@ -74,6 +74,8 @@ fn run(name: Str, network: Network, lane_count: Size) {
     fail Wrong { job: "assign_lanes" }
   }
 
+  lap(edit start, "checked the lanes")
+
   rebuilt = UpDown(network, 0).routes()
   lap(edit start, "rebuilt the routes")
   if rebuilt.size != pair_count or network.check(rebuilt) is not :safe {
