@@ -77,6 +77,12 @@ pub fn UpDown.descends(self, link: Size) -> Bool {
 pub fn UpDown.bans(self, first: Size, second: Size) -> Bool {
   require first < @network.links.size, second < @network.links.size
 
+  // Unless a link leads from a node to itself, only the turn from descending to climbing is banned.
+  claim if @network.links[first].from != @network.links[first].to
+      and @network.links[second].from != @network.links[second].to {
+    result == (@descends(first) and @climbs(second))
+  }
+
   not @climbs(first) and not @descends(second)
 }
 
