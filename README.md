@@ -55,21 +55,38 @@ Nodes, links, lanes and routes are numbered from 0. A `Link` goes one way, and a
 On the million routes of a 1,024-node network, checking or rebuilding takes about 0.2 s. Assigning lanes takes 0.5 s on a torus, and 5 s on an irregular network that needs 19 lanes. A route takes 16 bytes a hop.
 
 ## What's proved
+Checking:
 - `check` says `:safe` exactly when no channels wait on each other in a circle. Then no packets can jam, even ones that hold several channels at once.
 - A circle that's shown is real, and each of its steps names all the routes that make that wait, and no others.
-- `check` fails only for a route that doesn't follow the links from its source to its destination, and always does for one.
+- `check`, `validate` and `assign_lanes` fail with `BadRoute` exactly when a route doesn't follow the links from its source to its destination, and they name the first such route.
 - The wait graph has every wait that the routes make, and no others.
-- `UpDown` accepts any root in a network whose two-way links connect it. Its routes then join every pair of nodes along real links, and are safe.
-- A rebuilt route never climbs after it has descended, and is as short as the banned turns allow. Any routes of your own that avoid those turns are safe too.
-- Checking and rebuilding always finish, and don't panic, given enough memory and a destination that exists.
-- If `assign_lanes` succeeds, each route keeps its position and its path, and is in one of the lanes that you allowed.
-- If `follow` succeeds, each route takes the channels that the table gives, and arrives.
+
+Making routes:
+- `route` succeeds exactly when the nodes exist and a link leads from each to the next. It visits those nodes, in your lane, by the first link between each two. A node or link that it calls missing is one that you asked for, and is missing.
+- `follow` succeeds exactly when the packet of every entry arrives. Each route then takes the channels that the table gives. The entry that `BadEntry` names is one whose packet never arrives.
+
+Assigning lanes:
+- The answer is safe. Each route keeps its position and its path, and is wholly in one of the lanes that you allowed.
+- Each route is in the lowest lane where it's safe beside the routes before it, and routes that follow the links are refused only if one of them has no such lane. So it succeeds if they'd be safe in a single lane and you allow one, and it never runs out if you allow a lane for each route.
+- The route that `RepeatedLink` names takes that link twice. The one that `OutOfLanes` names would be unsafe in every lane, given where the routes before it went. Placing those in another way might still have worked.
+
+Rebuilding:
+- `UpDown` accepts any root in a network whose two-way links connect it. No path of two-way links joins the root to a node that `NotConnected` names.
+- Its routes join every pair of different nodes along real links, and are safe. There's one for each pair, in lane 0, by destination and then by source.
+- A link toward the root climbs, and one away from it descends, where distance is counted in two-way links. Apart from links that lead from a node to itself, only the turn from descending to climbing is banned.
+- A rebuilt route never climbs after it has descended, so it never moves toward the root once it has moved away. It's as short as the banned turns allow. Any routes of your own that avoid those turns are safe too.
+
+`route`, `follow`, `check`, `describe`, `assign_lanes`, `UpDown(…)`, `routes` and `routes_to` always finish, and don't panic, given enough memory.
+
+The proofs assume the standard library's own claims. They don't cover time or memory.
 
 ## What's checked on every call
-`assign_lanes` passes its answer through `check`, and would panic rather than return routes that aren't safe.
+It's a caller's mistake, and panics, to give `route` no nodes, `routes_to` a node that doesn't exist, or `climbs`, `descends` or `bans` a link that doesn't exist.
 
 ## What's only tested
-- That `assign_lanes` picks the lowest lane that fits, and runs out only when none does. It's compared with a slow model of jamming packets.
-- That "up" means nearer the root, that rebuilt routes come in order and in lane 0, and that `NotConnected` names a node that's cut off.
-- That `follow` refuses only broken tables.
-- That a circle takes no needless detour, the text of `describe`, and the details of each failure.
+- Which way a link climbs between two nodes that are equally far from the root. That it either climbs or descends is proved.
+- That a circle takes no needless detour.
+- The `flaw` in a `BadRoute`, the `fault` in a `BadEntry`, the text of `describe` and of each failure, and the order of the wait graph's edges.
+- That a million routes can be handled, which test/full_size.stet runs.
+
+Checking, lane assignment and rebuilding are also compared with slow models. The last two are tried on random networks that have one-way links, doubled links and loops.
