@@ -61,7 +61,7 @@ proof fn nearer_is_higher(up_down: UpDown, a: Size, b: Size) {
 // By induction on the walk, since `b` has a neighbor that's as high as the node before `a`.
 proof fn higher_is_no_farther(up_down: UpDown, walk: List<Size>, a: Size, b: Size) {
   require a < up_down.places.size, b < up_down.places.size, up_down.places[b] <= up_down.places[a]
-  require up_down.network.is_walk(walk, up_down.root, a)
+  require up_down.network.is_walk(walk, up_down.root, a), walk.size <= 1 << 48
   claim up_down.is_within_reach(b, walk.size)
   decreases walk.size
 
@@ -78,13 +78,20 @@ proof fn higher_is_no_farther(up_down: UpDown, walk: List<Size>, a: Size, b: Siz
     }
   } by {
     higher_is_no_farther(up_down, walk[..walk.size - 1], before, parent)
-    prove every shorter: List<Size> {
-      if up_down.network.is_walk(shorter, up_down.root, parent) and shorter.size < walk.size {
-        up_down.is_within_reach(b, walk.size)
-      }
-    } by {
-      prove up_down.network.is_walk(shorter + [b], up_down.root, b)
+    neighbor_is_within_reach(up_down, parent, b, walk.size - 1)
+  }
+}
+
+proof fn neighbor_is_within_reach(up_down: UpDown, node: Size, next: Size, limit: Int) {
+  require up_down.is_within_reach(node, limit), up_down.network.joins(node, next), limit < 1 << 48
+  claim up_down.is_within_reach(next, limit + 1)
+
+  prove every walk: List<Size> {
+    if up_down.network.is_walk(walk, up_down.root, node) and walk.size <= limit {
+      up_down.is_within_reach(next, limit + 1)
     }
+  } by {
+    prove up_down.network.is_walk(walk + [next], up_down.root, next)
   }
 }
 

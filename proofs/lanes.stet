@@ -17,7 +17,7 @@ spec fn wait_in(lane: Size, edge: Edge) -> Wait {
 spec fn is_added(links: [Size], lane: Size, before: [AcyclicGraph], after: [AcyclicGraph]) -> Bool {
   before.size <= after.size
     and edges_in(lane, after) == edges_in(lane, before) + edges_of(links)
-    and every other in 0..after.size {
+    and every other: Size {
       other == lane or edges_in(other, after) == edges_in(other, before)
     }
 }
@@ -41,7 +41,7 @@ spec fn is_recorded(route: Route, graphs: [AcyclicGraph]) -> Bool {
 // The graphs have all the waits that the routes make, and no others.
 spec fn are_lanes_of(graphs: [AcyclicGraph], routes: [Route]) -> Bool {
   opaque
-  (every lane in 0..graphs.size { are_made_in(lane, edges_in(lane, graphs), routes) })
+  (every lane: Size { are_made_in(lane, edges_in(lane, graphs), routes) })
     and every route in routes { is_recorded(route, graphs) }
 }
 

@@ -222,7 +222,7 @@ proof fn searches_never_meet(
 // The earlier nodes only move back and the later ones only forward, each to an order that one of
 // them had. They end up in the order of `earlier + later`.
 spec fn is_shared_out(earlier: [Size], later: [Size], before: [Int], after: [Int]) -> Bool {
-  after.size == before.size
+  after.size == before.size <= 1 << 48
     and are_rising(earlier, after)
     and are_rising(later, after)
     and (every a in earlier {
@@ -277,7 +277,7 @@ proof fn pool_is_shared_out(
   spec moved = earlier + later
 
   require are_compact(before), are_rising(earlier, before), are_rising(later, before)
-  require is_pool(pool, moved, before), after.size == before.size
+  require is_pool(pool, moved, before), after.size == before.size <= 1 << 48
   require every i, node in moved { after[node] == pool[i] }
   require every node in 0..after.size { moved.has(node) or after[node] == before[node] }
 
