@@ -16,6 +16,8 @@ pub fn UpDown.routes(self) -> List<Route> {
   var routes = List<Route>()
   for destination in 0..@network.node_count {
     invariant every to in 0..destination { @all_reach(to, routes) }
+
+    // The next destination's routes belong after all of these.
     invariant are_in_order(routes) and every route in routes { route.to < destination }
 
     var arriving = @routes_to(destination)

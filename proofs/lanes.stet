@@ -74,7 +74,7 @@ proof fn acyclic_lanes_are_safe(graphs: [AcyclicGraph], routes: [Route]) {
   prove every graph in graphs {
     every edge in graph.edges { graph.rank(edge.from) < graph.rank(edge.to) }
   } by {
-    ranks_rise(graph)
+    ranks_rise(graph)  // Each graph keeps its links in a topological order.
   }
 
   ranked_routes_are_safe(routes, channel => if channel.lane < graphs.size {
