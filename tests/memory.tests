@@ -1,6 +1,7 @@
 // A call's memory has to stay in proportion to what it's given and what it returns.
 
 import gridlock { Network, UpDown, two_way }
+import random
 import tasks
 
 test "the routes to one node of a hub and ring take little memory" {
@@ -9,4 +10,41 @@ test "the routes to one node of a hub and ring take little memory" {
   up_down = UpDown(Network(4001, two_way(spokes + rim)), 0)
   routes = tasks.isolated(limits: tasks.Limits { memory: 4 << 20 }, () => up_down.routes_to(4000))
   expect routes.size == 4001 and routes.all(route => route.channels.size <= 2)
+}
+
+// Fails the test if the work takes more than this allowance for each node, link, route and hop.
+fn within_memory<R: Copy + Owned, E: Copy>(
+  item_count: Size,
+  work: concurrent fn() -> R fails E,
+) -> R fails E | tasks.StopReport {
+  tasks.isolated(limits: tasks.Limits { memory: (256 << 10) + 256 * item_count }, work)
+}
+
+// A chain of nodes, with shortcuts to a few hubs and between random nodes. A search can wander a
+// long way down the chain, though the best routes are short.
+fn chain_with_shortcuts(edit rng: random.Rng) -> Network {
+  node_count = 1000 + rng.below(1000)
+  var pairs = List<(Size, Size)>.filled_by(node_count - 1, i => (i, i + 1))
+  for _ in 0..rng.below(3) {
+    (hub, gap) = (rng.below(node_count), 1 + rng.below(2))
+    for i in 0..node_count / gap { pairs.push((hub, i * gap)) }
+  }
+
+  for _ in 0..rng.below(100) { pairs.push((rng.below(node_count), rng.below(node_count))) }
+  if rng.below(2) == 0 { pairs.reverse() }
+  Network(node_count, two_way(pairs))
+}
+
+test "no job takes much more memory than its network and its routes" (seed: u64) {
+  var rng = random.new(seed)
+  network = chain_with_shortcuts(edit rng)
+  (root, destination) = (rng.below(network.node_count), rng.below(network.node_count))
+  network_size = network.node_count + network.links.size
+  up_down = within_memory(network_size, () => UpDown(network, root))
+
+  routes = up_down.routes_to(destination)
+  size = network_size + routes.sum(route => 1 + route.channels.size)
+  expect within_memory(size, () => up_down.routes_to(destination)) == routes
+  expect within_memory(size, () => network.check(routes)) is :safe
+  expect within_memory(size, () => network.assign_lanes(routes, 1)) == routes
 }
