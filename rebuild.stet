@@ -42,92 +42,119 @@ pub fn UpDown.routes_to(self, destination: Size) -> List<Route> {
 
   claim every route in result { @is_shortest(route) and is_in_one_lane(route, 1) }
 
-  var best = @descents_to(destination)
-  spec descents = best
-  proof root_has_route(self, best, destination)
-  @add_climbs(edit best, destination)
-  prove every node in 0..best.size { best[node] is not none } by {
-    node_has_route(self, best, node)
-  }
+  descents = @descents_to(destination)
+  var best = copy descents
+  proof root_has_way(self, descents, destination)
+  @add_climbs(edit best, descents, destination)
+  prove every node in 0..best.size { best[node] is not none } by { node_has_way(self, best, node) }
 
-  prove every found in best {
-    if found is some(route) { @is_shortest(route) }
-  } by {
-    prove every other: Route {
-      if @allows(other) and other.to == destination {
-        is_within(best[other.from], other.channels.size)
-      }
-    } by {
-      no_route_is_shorter(self, descents, best, other, 0)
+  prove every other: Route {
+    if @allows(other) and other.to == destination {
+      is_within(best[other.from], other.channels.size)
     }
+  } by {
+    no_route_is_shorter(self, descents, best, other, 0)
   }
 
-  var routes = List<Route>()
-  for route in take best {
-    routes.push(route else panic("each node can climb to the root, and the root can descend"))
-  }
-
-  routes
+  List.filled_by(best.size, source => @trace_way(source, destination, best, descents))
 }
 
-// Returns each node's shortest route that only descends, if it has one. It works from the bottom
-// up, so the routes of the nodes below a link are final by the time that it's tried.
-fn UpDown.descents_to(self, destination: Size) -> List<Route?> {
+// How a route from some node begins, and how many hops it has. The destination's own has no first
+// link. The search doesn't keep whole routes, since those that it discards can be far longer than
+// those that it returns.
+type Way { first: Size?, hop_count: Int }
+
+// Returns each node's shortest way that only descends, if it has one. It works from the bottom up,
+// so the ways of the nodes below a link are final by the time that it's tried.
+fn UpDown.descents_to(self, destination: Size) -> List<Way?> {
   proved require destination < @network.node_count
-  claim @are_routes_to(result, destination) and @only_descend(result)
-  claim result[destination] is some(route) and route.channels.is_empty()
+  claim @are_descents_to(destination, result) and none_exceeds(result, @top_down.size)
+  claim result[destination] == Way { first: none, hop_count: 0 }
   claim every link in 0..@network.links.size {
     if @descends(link) { @is_no_shortcut(link, result) }
   }
 
-  var best = List<Route?>.filled(@network.node_count, none)
-  best[destination] = Route { from: destination, to: destination, channels: [] }
+  var best = List<Way?>.filled(@network.node_count, none)
+  best[destination] = Way { first: none, hop_count: 0 }
   for at, link in reverse @top_down {
-    invariant @are_routes_to(best, destination) and @only_descend(best)
-    invariant best[destination] is some(route) and route.channels.is_empty()
+    invariant @are_descents_to(destination, best) and none_exceeds(best, @top_down.size - at)
+    invariant best[destination] == Way { first: none, hop_count: 0 }
     invariant every i in at..@top_down.size {
       if @descends(@top_down[i]) { @is_no_shortcut(@top_down[i], best) }
     }
 
-    if @descends(link) { @try_first_hop(link, edit best, destination) }
+    if @descends(link) { @try_first_hop(link, edit best) }
   }
 
   best
 }
 
-// Lets each route begin by climbing, wherever that's shorter. It works from the top down, so the
-// routes of the nodes above a link are final by the time that it's tried.
-fn UpDown.add_climbs(self, edit best: List<Route?>, destination: Size) {
-  proved require @are_routes_to(best, destination)
-  claim @are_routes_to(best, destination) and none_is_longer(best, old best)
+// Lets each way begin by climbing, wherever that's shorter. It works from the top down, so the ways
+// of the nodes above a link are final by the time that it's tried.
+fn UpDown.add_climbs(self, edit best: List<Way?>, descents: [Way?], destination: Size) {
+  proved require best == descents and @are_descents_to(destination, descents)
+  proved require none_exceeds(best, @top_down.size)
+  claim @are_ways_to(destination, best, descents) and none_is_longer(best, descents)
   claim every link in 0..@network.links.size {
     if @climbs(link) { @is_no_shortcut(link, best) }
   }
 
   for at, link in @top_down {
+    invariant @are_ways_to(destination, best, descents) and none_is_longer(best, descents)
+    invariant none_exceeds(best, @top_down.size + at)
     invariant every i in 0..at {
       if @climbs(@top_down[i]) { @is_no_shortcut(@top_down[i], best) }
     }
 
-    if @climbs(link) { @try_first_hop(link, edit best, destination) }
+    if @climbs(link) { @try_first_hop(link, edit best) }
   }
 }
 
 // Routes the node at the start of the link through the node at its end, if that's shorter.
-fn UpDown.try_first_hop(self, link: Size, edit best: List<Route?>, destination: Size) {
-  proved require link < @network.links.size and @are_routes_to(best, destination)
-  proved require @climbs(link) or (@descends(link) and @only_descend(best))
-  claim @are_routes_to(best, destination) and none_is_longer(best, old best)
-  claim if @descends(link) { @only_descend(best) }
-  claim @is_no_shortcut(link, best)
-  claim every node in 0..best.size {
-    node == @network.links[link].from or best[node] == (old best)[node]
-  }
+fn UpDown.try_first_hop(self, link: Size, edit best: List<Way?>) {
+  proved require link < @network.links.size and best.size == @network.node_count
+  claim none_is_longer(best, old best)
 
   Link { from, to } = @network.links[link]
   rest = best[to] else return
-  if best[from] is some(known) and known.channels.size <= rest.channels.size + 1 { return }
-  best[from] = Route { from, to: destination, channels: [Channel { link }] + rest.channels }
+  if best[from] is some(known) and known.hop_count <= rest.hop_count + 1 { return }
+  best[from] = Way { first: link, hop_count: rest.hop_count + 1 }
+}
+
+// Writes out a node's way in full. Once it has descended, it keeps to the ways that only descend.
+fn UpDown.trace_way(
+  self,
+  source: Size,
+  destination: Size,
+  best: [Way?],
+  descents: [Way?],
+) -> Route {
+  proved require @are_descents_to(destination, descents)
+    and @are_ways_to(destination, best, descents)
+  proved require source < best.size and best[source] is not none
+  claim result.from == source and result.to == destination and @allows(result)
+  claim best[source] is some(whole) and result.channels.size <= whole.hop_count
+  claim every channel in result.channels { channel.lane == 0 }
+
+  var way = best[source] else panic("each node can climb to the root, and the root can descend")
+  var route = Route { from: source, to: source, channels: [] }
+  route.channels.reserve(way.hop_count)
+  while way.first is some(link) {
+    invariant @allows(route) and @is_way_from(route.to, way, destination, best, descents)
+    invariant best[source] is some(whole) and route.channels.size + way.hop_count <= whole.hop_count
+    invariant if route.channels.last() is some(last) {
+      @climbs(last.link) or descents[route.to] == way
+    }
+
+    decreases way.hop_count
+
+    route.channels.push(Channel { link })
+    route.to = @network.links[link].to
+    next = if @descends(link) { descents[route.to] } else { best[route.to] }
+    way = next else panic("a way only leads to a node that has one")
+  }
+
+  route
 }
 
 // Each other node has a route to this one.
@@ -154,50 +181,65 @@ pub spec fn UpDown.is_shortest(self, route: Route) -> Bool {
   }
 }
 
-spec fn UpDown.are_routes_to(self, best: [Route?], destination: Size) -> Bool {
-  best.size == @network.node_count and every node, found in best {
-    if found is some(route) {
-      route.from == node
-        and route.to == destination
-        and @allows(route)
-        and every channel in route.channels { channel.lane == 0 }
+// The node has arrived, or its first link leads to a node that has a shorter way on from there.
+spec fn UpDown.is_way_from(
+  self,
+  node: Int,
+  way: Way,
+  destination: Size,
+  best: [Way?],
+  descents: [Way?],
+) -> Bool {
+  require best.size == descents.size == @network.node_count
+
+  link = way.first else return node == destination and way.hop_count == 0
+  link < @network.links.size
+    and @network.links[link].from == node
+    and way.hop_count > 0
+    and if @descends(link) {
+      is_within(descents[@network.links[link].to], way.hop_count - 1)
+    } else {
+      @climbs(link) and is_within(best[@network.links[link].to], way.hop_count - 1)
     }
+}
+
+spec fn UpDown.are_ways_to(self, destination: Size, best: [Way?], descents: [Way?]) -> Bool {
+  best.size == descents.size == @network.node_count and every node, found in best {
+    if found is some(way) { @is_way_from(node, way, destination, best, descents) }
   }
 }
 
-spec fn UpDown.only_descend(self, best: [Route?]) -> Bool {
-  every found in best {
-    if found is some(route) {
-      every channel in route.channels {
-        channel.link < @network.links.size and @descends(channel.link)
-      }
-    }
+spec fn UpDown.are_descents_to(self, destination: Size, ways: [Way?]) -> Bool {
+  @are_ways_to(destination, ways, ways) and every found in ways {
+    if found is some(way) and way.first is some(link) { @descends(link) }
   }
 }
 
-// Starting with this link wouldn't give its node a shorter route, or its first.
-spec fn UpDown.is_no_shortcut(self, link: Int, best: [Route?]) -> Bool {
+// Starting with this link wouldn't give its node a shorter way, or its first.
+spec fn UpDown.is_no_shortcut(self, link: Int, best: [Way?]) -> Bool {
   require 0 <= link < @network.links.size, best.size == @network.node_count
 
   if best[@network.links[link].to] is some(rest) {
-    is_within(best[@network.links[link].from], rest.channels.size + 1)
+    is_within(best[@network.links[link].from], rest.hop_count + 1)
   } else {
     true
   }
 }
 
-spec fn none_is_longer(now: [Route?], before: [Route?]) -> Bool {
+spec fn none_is_longer(now: [Way?], before: [Way?]) -> Bool {
   now.size == before.size and every node, found in before {
-    if found is some(route) { is_within(now[node], route.channels.size) }
+    if found is some(way) { is_within(now[node], way.hop_count) }
   }
 }
 
-spec fn is_within(found: Route?, hops: Int) -> Bool {
-  found is some(route) and route.channels.size <= hops
+spec fn none_exceeds(ways: [Way?], hops: Int) -> Bool {
+  every found in ways { found is none or is_within(found, hops) }
 }
 
-// If a node has a route that descends, then so has its parent, and so on up to the root.
-proof fn root_has_route(up_down: UpDown, descents: [Route?], node: Size) {
+spec fn is_within(found: Way?, hops: Int) -> Bool { found is some(way) and way.hop_count <= hops }
+
+// If a node has a way that descends, then so has its parent, and so on up to the root.
+proof fn root_has_way(up_down: UpDown, descents: [Way?], node: Size) {
   require node < descents.size == up_down.network.node_count, descents[node] is not none
   require every link in 0..up_down.network.links.size {
     if up_down.descends(link) { up_down.is_no_shortcut(link, descents) }
@@ -206,11 +248,11 @@ proof fn root_has_route(up_down: UpDown, descents: [Route?], node: Size) {
   claim descents[up_down.root] is not none
   decreases up_down.places[node]
 
-  if node != up_down.root { root_has_route(up_down, descents, up_down.parent(node)) }
+  if node != up_down.root { root_has_way(up_down, descents, up_down.parent(node)) }
 }
 
-// If the root has a route, then so have its children, and so on down to every node.
-proof fn node_has_route(up_down: UpDown, best: [Route?], node: Size) {
+// If the root has a way, then so have its children, and so on down to every node.
+proof fn node_has_way(up_down: UpDown, best: [Way?], node: Size) {
   require node < best.size == up_down.network.node_count, best[up_down.root] is not none
   require every link in 0..up_down.network.links.size {
     if up_down.climbs(link) { up_down.is_no_shortcut(link, best) }
@@ -219,15 +261,15 @@ proof fn node_has_route(up_down: UpDown, best: [Route?], node: Size) {
   claim best[node] is not none
   decreases up_down.places[node]
 
-  if node != up_down.root { node_has_route(up_down, best, up_down.parent(node)) }
+  if node != up_down.root { node_has_way(up_down, best, up_down.parent(node)) }
 }
 
-// Working back from the end of any allowed route, the best route from each of its nodes is no
+// Working back from the end of any allowed route, the best way from each of its nodes is no
 // longer than the hops that it has left.
 proof fn no_route_is_shorter(
   up_down: UpDown,
-  descents: [Route?],
-  best: [Route?],
+  descents: [Way?],
+  best: [Way?],
   other: Route,
   hop: Size,
 ) {
