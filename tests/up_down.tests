@@ -44,3 +44,7 @@ test "a node that's cut off is named" {
   expect UpDown(Network(3, two_way([(0, 1)])), 0) fails problem
     and "{problem}" == "no path of two-way links joins node 2 to the root"
 }
+
+test "a huge network with few links isn't connected" {
+  expect UpDown(Network(1 << 40, two_way([(0, 1)])), 0) fails NotConnected { node: 2 }
+}
