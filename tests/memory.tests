@@ -1,6 +1,6 @@
 // A call's memory has to stay in proportion to what it's given and what it returns.
 
-import gridlock { Network, UpDown, two_way }
+import gridlock { Channel, Entry, Network, NotConnected, UpDown, two_way }
 import random
 import tasks
 
@@ -47,4 +47,25 @@ test "no job takes much more memory than its network and its routes" (seed: u64)
   expect within_memory(size, () => up_down.routes_to(destination)) == routes
   expect within_memory(size, () => network.check(routes)) is :safe
   expect within_memory(size, () => network.assign_lanes(routes, 1)) == routes
+}
+
+// One pair of links can't connect this many nodes.
+type NodeCount = Size where it > 2
+
+test "a node, a lane or a count costs nothing for being a large number" (
+  node_count: NodeCount,
+  ends: (Size, Size),
+  lane: Size,
+) {
+  (a, b) = (ends.0 % node_count, ends.1 % node_count)
+  network = within_memory(2, () => Network(node_count, two_way([(a, b)])))
+  routes = within_memory(3, () => [network.route([a, b], lane)])
+  table = Map.of_pairs([(Entry { node: a, destination: b }, Channel { link: 0, lane })])
+  expect within_memory(5, () => network.follow(table)).size == 1
+  expect within_memory(4, () => network.check(routes)) is :safe
+  expect within_memory(4, () => network.assign_lanes(routes, max(lane, 1))).size == 1
+  expect within_memory(2, () => UpDown(network, a)) fails NotConnected { node }
+    and node != a
+    and node != b
+    and node < node_count
 }
