@@ -45,6 +45,10 @@ pub fn UpDown.new(take network: Network, root: Size) -> UpDown fails UnknownNode
   }
 
   if root >= network.node_count { fail UnknownNode { node: root } }
+
+  // The search takes memory for each node. Past this check, the nodes are no more than the links
+  // and the root.
+  if find_unlinked(root, network) is some(node) { fail NotConnected { node } }
   found = search_from(root, network)
   var places = List<Size>()
   for node, place in found {
@@ -84,6 +88,20 @@ pub fn UpDown.bans(self, first: Size, second: Size) -> Bool {
   }
 
   not @climbs(first) and not @descends(second)
+}
+
+// Returns the first node, apart from the root, that no link leads to.
+fn find_unlinked(root: Size, network: Network) -> Size? {
+  claim if result is some(node) {
+    node < network.node_count and node != root and every link in network.links { link.to != node }
+  }
+
+  linked = Set.of(network.links.map(link => link.to))
+  for node in 0..network.node_count {
+    if node != root and not linked.has(node) { return node }
+  }
+
+  none
 }
 
 // Returns each node's place in a breadth-first search along two-way links, if it was reached.
