@@ -17,7 +17,9 @@ pub fn Network.check(self, routes: [Route]) -> Verdict fails BadRoute {
   claim succeeds == every route in routes { @has_path(route) }
   claim if succeeds { (result is :safe) == is_safe(routes) }
   claim if succeeds and result is :circle(circle) { circle.is_made_by(routes) }
-  claim if fails BadRoute { route, .. } { @is_first_broken(route, routes) }
+  claim if fails BadRoute { route, flaw } {
+    @is_first_broken(route, routes) and @has_flaw(routes[route], flaw)
+  }
 
   @validate(routes)
   waits = wait_graph(routes)

@@ -55,7 +55,10 @@ pub fn Network.assign_lanes(self, routes: [Route], lane_count: Size) -> List<Rou
 
   // Each failure is true of the route that it names.
   claim (fails BadRoute) == any route in routes { not @has_path(route) }
-  claim if fails BadRoute { route, .. } { @is_first_broken(route, routes) }
+  claim if fails BadRoute { route, flaw } {
+    @is_first_broken(route, routes) and @has_flaw(routes[route], flaw)
+  }
+
   claim if fails RepeatedLink { route, link } {
     route < routes.size and takes_twice(routes[route], link)
   }

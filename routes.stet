@@ -70,7 +70,9 @@ BadRoute is Shown {
 // Fails at the first route that doesn't lead from its source to its destination along the links.
 pub fn Network.validate(self, routes: [Route]) fails BadRoute {
   claim succeeds == every route in routes { @has_path(route) }
-  claim if fails BadRoute { route, .. } { @is_first_broken(route, routes) }
+  claim if fails BadRoute { route, flaw } {
+    @is_first_broken(route, routes) and @has_flaw(routes[route], flaw)
+  }
 
   for number, route in routes {
     if @find_flaw(route) is some(flaw) { fail BadRoute { route: number, flaw } }
@@ -79,6 +81,7 @@ pub fn Network.validate(self, routes: [Route]) fails BadRoute {
 
 fn Network.find_flaw(self, route: Route) -> Flaw? {
   claim (result is none) == @has_path(route)
+  claim if result is some(flaw) { @has_flaw(route, flaw) }
 
   if route.from >= @node_count { return :unknown_node(route.from) }
   var node = route.from
@@ -106,6 +109,21 @@ pub spec fn Network.is_first_broken(self, number: Size, routes: [Route]) -> Bool
   number < routes.size
     and not @has_path(routes[number])
     and every earlier in 0..number { @has_path(routes[earlier]) }
+}
+
+// What the flaw's message says is true of the route.
+pub spec fn Network.has_flaw(self, route: Route, flaw: Flaw) -> Bool {
+  match flaw {
+    :unknown_node(node) => node == route.from and node >= @node_count
+    :unknown_link(link) => link >= @links.size
+      and any channel in route.channels { channel.link == link }
+    :gap(hop) => hop < route.channels.size
+      and (every i in 0..=hop { route.channels[i].link < @links.size })
+      and @links[route.channels[hop].link].from != @node_after(route, hop)
+    :ends_at(node) => (every channel in route.channels { channel.link < @links.size })
+      and @node_after(route, route.channels.size) == node
+      and node != route.to
+  }
 }
 
 // Where a packet is once it has made this many hops.

@@ -35,7 +35,9 @@ pub fn Network.follow(self, table: Map<Entry, Channel>) -> List<Route> fails Bad
       and every i, entry in table.keys() { @is_traced(result[i], entry, table) }
   }
 
-  claim if fails BadEntry { entry, .. } { table.has(entry) and not @arrives(entry, table) }
+  claim if fails BadEntry { entry, fault } {
+    table.has(entry) and not @arrives(entry, table) and @has_fault(entry, fault, table)
+  }
 
   table.keys().map(entry => @follow_entry(entry, table))
 }
@@ -43,12 +45,14 @@ pub fn Network.follow(self, table: Map<Entry, Channel>) -> List<Route> fails Bad
 fn Network.follow_entry(self, entry: Entry, table: Map<Entry, Channel>) -> Route fails BadEntry {
   claim if succeeds { @is_traced(result, entry, table) }
   claim succeeds == @arrives(entry, table)
-  claim if fails BadEntry { entry: named, .. } { named == entry }
+  claim if fails BadEntry { entry: named, fault } {
+    named == entry and @has_fault(entry, fault, table)
+  }
 
   if entry.node >= @node_count { fail BadEntry { entry, fault: :unknown_node } }
   var route = Route { from: entry.node, to: entry.node, channels: [] }
   while route.to != entry.destination {
-    invariant @obeys_table(route, entry.destination, table)
+    invariant @is_under_way(route, entry, table)
     invariant every whole: Route {
       if @is_traced(whole, entry, table) {
         route.channels.size <= whole.channels.size
@@ -73,7 +77,11 @@ fn Network.follow_entry(self, entry: Entry, table: Map<Entry, Channel>) -> Route
     if @links.get(channel.link)?.from != node { fail BadEntry { entry, fault: :wrong_link(node) } }
 
     // A packet that needs more hops than there are entries has used one of them twice.
-    if route.channels.size >= table.size { fail BadEntry { entry, fault: :endless } }
+    if route.channels.size >= table.size {
+      proof long_journey_returns(self, route, entry, table)
+      fail BadEntry { entry, fault: :endless }
+    }
+
     route.channels.push(channel)
     route.to = @links[channel.link].to
   }
@@ -97,6 +105,48 @@ pub spec fn Network.is_traced(
     and route.to == entry.destination
     and @has_path(route)
     and @obeys_table(route, entry.destination, table)
+}
+
+// The route is the journey so far of a packet that sets out by this entry.
+pub spec fn Network.is_under_way(
+  self,
+  route: Route,
+  entry: Entry,
+  table: Map<Entry, Channel>,
+) -> Bool {
+  route.from == entry.node and @has_path(route) and @obeys_table(route, entry.destination, table)
+}
+
+// What the fault's message says is true of a packet that sets out by this entry.
+pub spec fn Network.has_fault(
+  self,
+  entry: Entry,
+  fault: Fault,
+  table: Map<Entry, Channel>,
+) -> Bool {
+  match fault {
+    :unknown_node => entry.node >= @node_count
+    :no_entry(node) => @passes(node, entry, table) and not table.has(Entry { ..entry, node })
+    :wrong_link(node) => @passes(node, entry, table)
+      and table.get(Entry { ..entry, node }) is some(channel)
+      and @links.get(channel.link)?.from != node
+    :endless => any route: Route { @is_under_way(route, entry, table) and @returns(route) }
+  }
+}
+
+// The packet gets to this node, which isn't its destination.
+pub spec fn Network.passes(self, node: Size, entry: Entry, table: Map<Entry, Channel>) -> Bool {
+  node != entry.destination
+    and any route: Route { @is_under_way(route, entry, table) and route.to == node }
+}
+
+// The route comes back to a node where it has been.
+pub spec fn Network.returns(self, route: Route) -> Bool {
+  require @has_path(route)
+
+  any later in 0..=route.channels.size {
+    any earlier in 0..later { @node_after(route, earlier) == @node_after(route, later) }
+  }
 }
 
 // Each hop starts short of the destination, and takes the channel that the table gives there.
@@ -135,6 +185,23 @@ proof fn journey_fits_table(
   }
 
   pigeonhole(used, key => key, table.keys())
+}
+
+// A packet that has used as many entries as there are, and finds another, has used that one before.
+proof fn long_journey_returns(
+  network: Network,
+  route: Route,
+  entry: Entry,
+  table: Map<Entry, Channel>,
+) {
+  require network.is_under_way(route, entry, table), route.channels.size >= table.size
+  require table.has(Entry { ..entry, node: route.to })
+  claim network.returns(route)
+
+  used = route.channels.map(channel => Entry { ..entry, node: network.links[channel.link].from })
+    + [Entry { ..entry, node: route.to }]
+  prove every hop, key in used { key.node == network.node_after(route, hop) }
+  if not network.returns(route) { pigeonhole(used, key => key, table.keys()) }
 }
 
 // Two hops from the same node would go on alike, so the earlier would also end in arriving.

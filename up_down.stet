@@ -39,6 +39,7 @@ pub fn UpDown.new(take network: Network, root: Size) -> UpDown fails UnknownNode
   }
 
   claim (fails UnknownNode) == (root >= (old network).node_count)
+  claim if fails UnknownNode { node } { node == root }
   claim if fails NotConnected { node } {
     node < (old network).node_count
       and every walk: List<Size> { not (old network).is_walk(walk, root, node) }
