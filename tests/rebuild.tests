@@ -1,4 +1,4 @@
-import gridlock { Link, Network, NotConnected, Route, UpDown, two_way }
+import gridlock { Channel, Entry, Link, Network, NotConnected, Route, UpDown, two_way }
 import random
 import ./helpers { can_jam, ring }
 
@@ -171,4 +171,18 @@ test "a route climbs when that is shorter than only descending" {
   spokes = List<(Size, Size)>.filled_by(5, i => (0, i + 1))
   network = Network(6, two_way(spokes + [(1, 2), (2, 3), (3, 4), (4, 5)]))
   expect nodes_of(UpDown(network, 0).routes_to(5)[1], network) == [1, 0, 5]
+}
+
+// The only forwarding table that a caller can get: the first hop of each rebuilt route.
+fn table_of(up_down: UpDown) -> Map<Entry, Channel> {
+  Map.of(
+    up_down.routes(),
+    route => (Entry { node: route.from, destination: route.to }, route.channels[0]),
+  )
+}
+
+test "a rebuilt forwarding table can't jam" {
+  tree: List<(Size, Size)> = [(0, 1), (1, 2), (0, 3), (2, 4), (2, 5), (5, 6), (4, 7), (7, 8)]
+  network = Network(9, two_way(tree + [(2, 6), (2, 7), (0, 8), (5, 4)]))
+  expect not can_jam(network.follow(table_of(UpDown(network, 0))))
 }
