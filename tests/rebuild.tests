@@ -71,6 +71,18 @@ fn fewest_hops(network: Network, nodes: [Size], from: Size) -> Map<Size, Int> {
   fewest
 }
 
+// The table joins the same pairs as the routes do, and its packets make no banned turn.
+fn expect_good_table(up_down: UpDown) {
+  followed = up_down.network.follow(table_of(up_down))
+  expect followed.map(route => (route.from, route.to))
+    == up_down.routes().map(route => (route.from, route.to))
+  expect not can_jam(followed)
+  for route in followed {
+    links = route.channels.map(channel => channel.link)
+    for hop in 1..links.size { expect not up_down.bans(links[hop - 1], links[hop]) }
+  }
+}
+
 fn expect_good_routes(network: Network, root: Size) {
   depth = depths(network, root)
   if depth.size < network.node_count {
@@ -84,6 +96,7 @@ fn expect_good_routes(network: Network, root: Size) {
   pairs = nodes.flat_map(to => nodes.filter(from => from != to).map(from => (from, to)))
   expect routes.map(route => (route.from, route.to)) == pairs
   expect network.check(routes) is :safe and not can_jam(routes)
+  expect_good_table(up_down)
 
   order = top_down(network, root)
   for number, link in network.links {
@@ -185,4 +198,13 @@ test "a rebuilt forwarding table can't jam" {
   tree: List<(Size, Size)> = [(0, 1), (1, 2), (0, 3), (2, 4), (2, 5), (5, 6), (4, 7), (7, 8)]
   network = Network(9, two_way(tree + [(2, 6), (2, 7), (0, 8), (5, 4)]))
   expect not can_jam(network.follow(table_of(UpDown(network, 0))))
+}
+
+// Small networks seldom have a node that can descend to a destination, but gets there sooner by
+// climbing.
+test "nor can the table of a deep network with many shortcuts" (seed: u64) {
+  var rng = random.new(seed)
+  var pairs = List<(Size, Size)>.filled_by(47, i => (max(0, i - rng.below(3)), i + 1))
+  for _ in 0..32 { pairs.push((rng.below(48), rng.below(48))) }
+  expect_good_table(UpDown(Network(48, two_way(pairs)), rng.below(48)))
 }
