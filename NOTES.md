@@ -8,8 +8,8 @@
 ## Rules that must always hold
 1. If my routes are declared safe, no channels wait on each other in a circle, so my packets can't jam.
 2. If I'm shown a circle, it's real, and the routes that are blamed for it are the ones that make it.
-3. In a connected network of two-way links, the rebuilt routes get me from every node to every other.
-4. A rebuilt route never climbs after it has descended, and the rebuilt routes can't jam.
+3. In a connected network of two-way links, the rebuilt routes get me from every node to every other, and so does the rebuilt table.
+4. A rebuilt route never climbs after it has descended, and the rebuilt routes can't jam. The same goes for packets that follow the rebuilt table.
 5. Assigning lanes never changes, drops or reorders my routes' paths.
 6. I get either safe routes that fit in the lanes I have, or a failure.
 7. If a call refuses my network, routes or table, the reason that it gives is true.
@@ -23,4 +23,4 @@
 - A forwarding table may leave out pairs, but a packet that sets out by an entry has to arrive. A node's entry for itself gives an empty route.
 - A link is two-way if the network has one in the opposite direction. Rebuilt routes use one-way links too, but the two-way links alone have to connect the network, and only they count toward a node's distance from the root.
 - Of two nodes that are equally far from the root, the higher is the one that a breadth-first search finds first, trying links in their order.
-- Rebuilt routes make no attempt to spread the load. A packet's next link can depend on whether it has descended, so they may not fit a plain forwarding table.
+- Rebuilt routes and tables make no attempt to spread the load.

@@ -49,8 +49,11 @@ Nodes, links, lanes and routes are numbered from 0. A `Link` goes one way, and a
 | `network.assign_lanes(routes, lane_count)` | Puts each route, in turn, in the lowest lane where it closes no circle. This may use more lanes than the best assignment would. | `OutOfLanes`, `RepeatedLink`, `BadRoute` |
 | `UpDown(network, root)` | Orders the nodes under a root. `bans(first, second)` says whether a turn between two links is banned. | `UnknownNode`, `NotConnected` |
 | `up_down.routes()` | Builds a route for every pair of different nodes. `routes_to(destination)` builds just one destination's, which takes far less memory. | |
+| `up_down.forwarding_table()` | Builds a safe forwarding table for the same pairs. A node that can get there by only descending does so, even where climbing would be shorter. | |
 
 "Safe" is about these routes alone. It supposes that each channel has its own queue, and that a packet leaves the network once it arrives.
+
+**Don't make a forwarding table from the first hops of `up_down.routes()`.** A packet would then switch to the route of each node that it passes, and can jam. Have each packet keep to its own route, or use `forwarding_table`.
 
 On the million routes of a 1,024-node network, checking or rebuilding takes about 0.2 s. Assigning lanes takes 0.5 s on a torus, and 5 s on an irregular network that needs 19 lanes. A route takes 16 bytes a hop.
 
@@ -75,8 +78,9 @@ Rebuilding:
 - Its routes join every pair of different nodes along real links, and are safe. There's one for each pair, in lane 0, by destination and then by source.
 - A link toward the root climbs, and one away from it descends, where distance is counted in two-way links. Apart from links that lead from a node to itself, only the turn from descending to climbing is banned.
 - A rebuilt route never climbs after it has descended, so it never moves toward the root once it has moved away. It's as short as the banned turns allow. Any routes of your own that avoid those turns are safe too.
+- The forwarding table has an entry in lane 0 for each pair of different nodes, and no others. Every packet that follows it arrives, makes no banned turn and can't jam, so `follow` accepts it and `check` says `:safe`.
 
-`route`, `follow`, `check`, `describe`, `assign_lanes`, `UpDown(…)`, `routes` and `routes_to` always finish, and don't panic, given enough memory.
+`route`, `follow`, `check`, `describe`, `assign_lanes`, `UpDown(…)`, `routes`, `routes_to` and `forwarding_table` always finish, and don't panic, given enough memory.
 
 The proofs assume the standard library's own claims. They don't cover time or memory.
 
@@ -86,6 +90,7 @@ It's a caller's mistake, and panics, to give `route` no nodes, `routes_to` a nod
 ## What's only tested
 - Which way a link climbs between two nodes that are equally far from the root. That it either climbs or descends is proved.
 - That a circle takes no needless detour.
+- The order of the forwarding table's entries, and which of the allowed journeys it picks.
 - The `flaw` in a `BadRoute`, the `fault` in a `BadEntry`, the text of `describe` and of each failure, and the order of the wait graph's edges.
 - That a million routes can be handled, which test/full_size.stet runs.
 - That a project which imports the package can run and prove the example above. slow/import.sh does that, and the gate doesn't run it.

@@ -12,6 +12,7 @@ part check
 part up_down
 part depth
 part rebuild
+part forwarding
 part lanes
 part proofs/lanes
 

@@ -4,6 +4,9 @@ part of gridlock
 
 // Returns a route in lane 0 for each ordered pair of different nodes, by destination and then by
 // source. Each is as short as the banned turns allow.
+//
+// A packet has to keep to its own route. A table of these routes' first hops can jam, so for a
+// table, call `forwarding_table`.
 pub fn UpDown.routes(self) -> List<Route> {
   claim never panics
   claim terminates
@@ -43,11 +46,7 @@ pub fn UpDown.routes_to(self, destination: Size) -> List<Route> {
   claim every route in result { @is_shortest(route) and is_in_one_lane(route, 1) }
 
   descents = @descents_to(destination)
-  var best = copy descents
-  proof root_has_way(self, descents, destination)
-  @add_climbs(edit best, descents, destination)
-  prove every node in 0..best.size { best[node] is not none } by { node_has_way(self, best, node) }
-
+  best = @add_climbs(descents, destination, :where_shorter)
   prove every other: Route {
     if @allows(other) and other.to == destination {
       is_within(best[other.from], other.channels.size)
@@ -69,7 +68,7 @@ type Way { first: Size?, hop_count: Int }
 fn UpDown.descents_to(self, destination: Size) -> List<Way?> {
   proved require destination < @network.node_count
   claim @are_descents_to(destination, result) and none_exceeds(result, @top_down.size)
-  claim result[destination] == Way { first: none, hop_count: 0 }
+  claim result[destination] == Way { first: none, hop_count: 0 } and result[@root] is not none
   claim every link in 0..@network.links.size {
     if @descends(link) { @is_no_shortcut(link, result) }
   }
@@ -86,28 +85,46 @@ fn UpDown.descents_to(self, destination: Size) -> List<Way?> {
     if @descends(link) { @try_first_hop(link, edit best) }
   }
 
+  proof root_has_way(self, best, destination)
   best
 }
 
-// Lets each way begin by climbing, wherever that's shorter. It works from the top down, so the ways
-// of the nodes above a link are final by the time that it's tried.
-fn UpDown.add_climbs(self, edit best: List<Way?>, descents: [Way?], destination: Size) {
-  proved require best == descents and @are_descents_to(destination, descents)
-  proved require none_exceeds(best, @top_down.size)
-  claim @are_ways_to(destination, best, descents) and none_is_longer(best, descents)
+// With `where_needed`, a node keeps its way down even if climbing would be shorter.
+type Climbing = where_shorter | where_needed
+
+// Returns a way for every node, by letting them begin with a climb. It works from the top down, so
+// the ways of the nodes above a link are final by the time that it's tried.
+fn UpDown.add_climbs(self, descents: [Way?], destination: Size, climbing: Climbing) -> List<Way?> {
+  proved require @are_descents_to(destination, descents) and none_exceeds(descents, @top_down.size)
+  proved require descents[@root] is not none
+  claim @are_ways_to(destination, result, descents) and none_is_longer(result, descents)
+  claim every found in result { found is not none }
   claim every link in 0..@network.links.size {
-    if @climbs(link) { @is_no_shortcut(link, best) }
+    if @may_climb(link, descents, climbing) { @is_no_shortcut(link, result) }
   }
 
+  claim if climbing is :where_needed { keeps_descents(result, descents) }
+
+  var best = copy descents
   for at, link in @top_down {
     invariant @are_ways_to(destination, best, descents) and none_is_longer(best, descents)
     invariant none_exceeds(best, @top_down.size + at)
+    invariant if climbing is :where_needed { keeps_descents(best, descents) }
     invariant every i in 0..at {
-      if @climbs(@top_down[i]) { @is_no_shortcut(@top_down[i], best) }
+      if @may_climb(@top_down[i], descents, climbing) { @is_no_shortcut(@top_down[i], best) }
     }
 
-    if @climbs(link) { @try_first_hop(link, edit best) }
+    if @may_climb(link, descents, climbing) { @try_first_hop(link, edit best) }
   }
+
+  prove every node in 0..best.size { best[node] is not none } by { node_has_way(self, best, node) }
+  best
+}
+
+fn UpDown.may_climb(self, link: Size, descents: [Way?], climbing: Climbing) -> Bool {
+  require link < @network.links.size, descents.size == @network.node_count
+
+  @climbs(link) and (climbing is :where_shorter or descents[@network.links[link].from] is none)
 }
 
 // Routes the node at the start of the link through the node at its end, if that's shorter.
@@ -232,6 +249,12 @@ spec fn none_is_longer(now: [Way?], before: [Way?]) -> Bool {
   }
 }
 
+// Each node that has a way that only descends still takes it.
+spec fn keeps_descents(ways: [Way?], descents: [Way?]) -> Bool {
+  ways.size == descents.size
+    and every node, found in descents { found is none or ways[node] == found }
+}
+
 spec fn none_exceeds(ways: [Way?], hops: Int) -> Bool {
   every found in ways { found is none or is_within(found, hops) }
 }
@@ -255,7 +278,9 @@ proof fn root_has_way(up_down: UpDown, descents: [Way?], node: Size) {
 proof fn node_has_way(up_down: UpDown, best: [Way?], node: Size) {
   require node < best.size == up_down.network.node_count, best[up_down.root] is not none
   require every link in 0..up_down.network.links.size {
-    if up_down.climbs(link) { up_down.is_no_shortcut(link, best) }
+    if up_down.climbs(link) and best[up_down.network.links[link].to] is not none {
+      best[up_down.network.links[link].from] is not none
+    }
   }
 
   claim best[node] is not none

@@ -81,6 +81,14 @@ fn run(name: Str, network: Network, lane_count: Size) {
   if rebuilt.size != pair_count or network.check(rebuilt) is not :safe {
     fail Wrong { job: "rebuild" }
   }
+
+  lap(edit start, "checked the rebuilt routes")
+
+  safe_table = UpDown(network, 0).forwarding_table()
+  lap(edit start, "rebuilt the table")
+  if safe_table.size != pair_count or network.check(network.follow(safe_table)) is not :safe {
+    fail Wrong { job: "forwarding_table" }
+  }
 }
 
 fn main() {

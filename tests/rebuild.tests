@@ -1,4 +1,4 @@
-import gridlock { Channel, Entry, Link, Network, NotConnected, Route, UpDown, two_way }
+import gridlock { Link, Network, NotConnected, Route, UpDown, two_way }
 import random
 import ./helpers { can_jam, ring }
 
@@ -73,7 +73,7 @@ fn fewest_hops(network: Network, nodes: [Size], from: Size) -> Map<Size, Int> {
 
 // The table joins the same pairs as the routes do, and its packets make no banned turn.
 fn expect_good_table(up_down: UpDown) {
-  followed = up_down.network.follow(table_of(up_down))
+  followed = up_down.network.follow(up_down.forwarding_table())
   expect followed.map(route => (route.from, route.to))
     == up_down.routes().map(route => (route.from, route.to))
   expect not can_jam(followed)
@@ -179,25 +179,20 @@ test "a route crosses between branches when that's shorter than going by the roo
   expect nodes_of(up_down.routes_to(1)[4], network) == [4, 3, 1]
 }
 
-test "a route climbs when that is shorter than only descending" {
+test "a route climbs when that is shorter than only descending, but a table doesn't" {
   // Nodes 1 to 5 form a chain, and each has a link to the root.
   spokes = List<(Size, Size)>.filled_by(5, i => (0, i + 1))
   network = Network(6, two_way(spokes + [(1, 2), (2, 3), (3, 4), (4, 5)]))
   expect nodes_of(UpDown(network, 0).routes_to(5)[1], network) == [1, 0, 5]
-}
 
-// The only forwarding table that a caller can get: the first hop of each rebuilt route.
-fn table_of(up_down: UpDown) -> Map<Entry, Channel> {
-  Map.of(
-    up_down.routes(),
-    route => (Entry { node: route.from, destination: route.to }, route.channels[0]),
-  )
+  followed = network.follow(UpDown(network, 0).forwarding_table())
+  expect followed.has(network.route([1, 2, 3, 4, 5])) and followed.has(network.route([5, 0, 1]))
 }
 
 test "a rebuilt forwarding table can't jam" {
   tree: List<(Size, Size)> = [(0, 1), (1, 2), (0, 3), (2, 4), (2, 5), (5, 6), (4, 7), (7, 8)]
   network = Network(9, two_way(tree + [(2, 6), (2, 7), (0, 8), (5, 4)]))
-  expect not can_jam(network.follow(table_of(UpDown(network, 0))))
+  expect not can_jam(network.follow(UpDown(network, 0).forwarding_table()))
 }
 
 // Small networks seldom have a node that can descend to a destination, but gets there sooner by
