@@ -55,6 +55,8 @@ Nodes, links, lanes and routes are numbered from 0. A `Link` goes one way, and a
 
 **Don't make a forwarding table from the first hops of `up_down.routes()`.** A packet would then switch to the route of each node that it passes, and can jam. Have each packet keep to its own route, or use `forwarding_table`.
 
+To cure a table of your own with lanes, give `assign_lanes` all the routes that `follow` made from it, and set each entry's lane to that of its route.
+
 On the million routes of a 1,024-node network, checking or rebuilding takes about 0.2 s. Assigning lanes takes 0.5 s on a torus, and 5 s on an irregular network that needs 19 lanes. A route takes 16 bytes a hop.
 
 ## What's proved
@@ -90,6 +92,7 @@ It's a caller's mistake, and panics, to give `route` no nodes, `routes_to` a nod
 ## What's only tested
 - Which way a link climbs between two nodes that are equally far from the root. That it either climbs or descends is proved.
 - That a circle takes no needless detour.
+- That a table is safe once each entry has the lane that `assign_lanes` gave its route.
 - The order of the forwarding table's entries, and which of the allowed journeys it picks.
 - The `flaw` in a `BadRoute`, the `fault` in a `BadEntry`, the text of `describe` and of each failure, and the order of the wait graph's edges.
 - That a million routes can be handled, which test/full_size.stet runs.

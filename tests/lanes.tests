@@ -1,4 +1,4 @@
-import gridlock { BadRoute, Channel, Link, Network, OutOfLanes, RepeatedLink, Route, UpDown }
+import gridlock { BadRoute, Channel, Entry, Link, Network, OutOfLanes, RepeatedLink, Route, UpDown }
 import random
 import ./helpers { Walk, can_jam, complete, one_way_ring, ring, round_the_ring, route_of }
 
@@ -118,6 +118,41 @@ test "the same holds on networks of any shape" (seed: u64) {
   network = random_network(edit rng)
   routes = List.filled_by(rng.below(50), _ => random_route(network, edit rng))
   expect_lowest_lanes(network, routes, each(rng.below(5), routes.size))
+}
+
+// Sends the packets for each destination along a random tree.
+fn random_table(network: Network, edit rng: random.Rng) -> Map<Entry, Channel> {
+  var table = Map<Entry, Channel>(), numbers = List<Size>.filled_by(network.links.size, i => i)
+  for destination in 0..network.node_count {
+    for _ in 0..network.node_count {
+      rng.shuffle(edit numbers)
+      for link in numbers {
+        Link { from, to } = network.links[link]
+        if from != destination
+            and (to == destination or table.has(Entry { node: to, destination })) {
+          _ = table.get_or_insert(Entry { node: from, destination }, Channel { link })
+        }
+      }
+    }
+  }
+
+  table
+}
+
+// The rest of a table's route is one of its routes too, and fits in any lane that the whole does.
+// So a packet only ever moves to a lower lane.
+test "a table is safe once each entry has the lane that its route was given" (seed: u64) {
+  var rng = random.new(seed)
+  network = random_network(edit rng)
+  var routes = network.follow(random_table(network, edit rng))
+  rng.shuffle(edit routes)
+  table = Map.of(
+    network.assign_lanes(routes, routes.size),
+    route => (Entry { node: route.from, destination: route.to }, route.channels[0]),
+  )
+
+  followed = network.follow(table)
+  expect followed.map(route => moved(route, 0)) == routes and not can_jam(followed)
 }
 
 test "routes that each go all the way round a ring need a lane apiece" {
