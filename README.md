@@ -96,6 +96,6 @@ It's a caller's mistake, and panics, to give `route` no nodes, `routes_to` a nod
 - The order of the forwarding table's entries, and which of the allowed journeys it picks.
 - The `flaw` in a `BadRoute`, the `fault` in a `BadEntry`, the text of `describe` and of each failure, and the order of the wait graph's edges.
 - That a million routes can be handled, which test/full_size.stet runs.
-- That a project which imports the package can run and prove the example above. slow/import.sh does that, and the gate doesn't run it.
+- That a project which imports the package can run and prove the example above. test/import.sh does that.
 
 Checking, lane assignment and rebuilding are also compared with slow models. The last two are tried on random networks that have one-way links, doubled links and loops.
