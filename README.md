@@ -44,7 +44,7 @@ Nodes, links, lanes and routes are numbered from 0. A `Link` goes one way, and a
 | `network.route(nodes, lane)` | Makes the route through one or more nodes. The lane is 0 by default. | `UnknownNode`, `NoLink` |
 | `network.follow(table)` | Gives a route for each entry of a forwarding table, which maps `Entry { node, destination }` to the next channel. | `BadEntry`, for a loop or a dead end |
 | `network.validate(routes)` | Checks that each route follows the links to its destination. | `BadRoute` |
-| `network.check(routes)` | Returns `:safe` or `:circle(circle)`, which `network.describe` puts in words. It calls a link that the network lacks "an unknown link". | `BadRoute` |
+| `network.check(routes)` | Returns `:safe` or `:circle(circle)`, which `network.describe` puts in words. Use the same network for both: `describe` looks links up by number, and calls one that's missing "an unknown link". | `BadRoute` |
 | `wait_graph(routes)` | Gives the graph of which channel waits on which. `blame(routes, waits)` finds the routes behind any of its edges. | |
 | `network.assign_lanes(routes, lane_count)` | Puts each route, in turn, in the lowest lane where it closes no circle. This may use more lanes than the best assignment would. | `OutOfLanes`, `RepeatedLink`, `BadRoute` |
 | `UpDown(network, root)` | Orders the nodes under a root. `bans(first, second)` says whether a turn between two links is banned. | `UnknownNode`, `NotConnected` |
@@ -59,16 +59,18 @@ To cure a table of your own with lanes, give `assign_lanes` all the routes that 
 
 On the million routes of a 1,024-node network, checking or rebuilding takes about 0.2 s. Assigning lanes takes 0.5 s on a torus, and 5 s on an irregular network that needs 19 lanes. A route takes 16 bytes a hop.
 
+Assigning lanes can take quadratic time where waits form a very long chain. The two-hop routes round a ring of 100,000 nodes take 0.03 s in order, 0.5 s shuffled, and 22 s if every other one comes first.
+
 ## What's proved
 Checking:
 - `check` says `:safe` exactly when no channels wait on each other in a circle. Then no packets can jam, even ones that hold several channels at once.
 - A circle that's shown is real, and each of its steps names all the routes that make that wait, and no others.
-- `check`, `validate` and `assign_lanes` fail with `BadRoute` exactly when a route doesn't follow the links from its source to its destination, and they name the first such route.
+- `check`, `validate` and `assign_lanes` fail with `BadRoute` exactly when a route doesn't follow the links from its source to its destination, and they name the first such route, and a flaw that it really has.
 - The wait graph has every wait that the routes make, and no others.
 
 Making routes:
-- `route` succeeds exactly when the nodes exist and a link leads from each to the next. It visits those nodes, in your lane, by the first link between each two. A node or link that it calls missing is one that you asked for, and is missing.
-- `follow` succeeds exactly when the packet of every entry arrives. Each route then takes the channels that the table gives. The entry that `BadEntry` names is one whose packet never arrives.
+- Given at least one node, `route` succeeds exactly when the nodes exist and a link leads from each to the next. It visits those nodes, in your lane, by the first link between each two. A node or link that it calls missing is one that you asked for, and is missing.
+- `follow` succeeds exactly when the packet of every entry arrives. Each route then takes the channels that the table gives. The entry that `BadEntry` names is one whose packet never arrives, and the fault is true of that packet.
 
 Assigning lanes:
 - The answer is safe. Each route keeps its position and its path, and is wholly in one of the lanes that you allowed.
@@ -82,7 +84,7 @@ Rebuilding:
 - A rebuilt route never climbs after it has descended, so it never moves toward the root once it has moved away. It's as short as the banned turns allow. Any routes of your own that avoid those turns are safe too.
 - The forwarding table has an entry in lane 0 for each pair of different nodes, and no others. Every packet that follows it arrives, makes no banned turn and can't jam, so `follow` accepts it and `check` says `:safe`.
 
-`route`, `follow`, `check`, `describe`, `assign_lanes`, `UpDown(…)`, `routes`, `routes_to` and `forwarding_table` always finish, and don't panic, given enough memory.
+`route`, `follow`, `check`, `describe`, `assign_lanes`, `UpDown(…)`, `routes`, `routes_to` and `forwarding_table` always finish, given enough memory, and don't panic, apart from the caller's mistakes below.
 
 The proofs assume the standard library's own claims. They don't cover time or memory.
 
@@ -94,7 +96,8 @@ It's a caller's mistake, and panics, to give `route` no nodes, `routes_to` a nod
 - That a circle takes no needless detour.
 - That a table is safe once each entry has the lane that `assign_lanes` gave its route.
 - The order of the forwarding table's entries, and which of the allowed journeys it picks.
-- The `flaw` in a `BadRoute`, the `fault` in a `BadEntry`, the text of `describe` and of each failure, and the order of the wait graph's edges.
+- The text of `describe` and of each failure, and the order of the wait graph's edges.
+- That `check`, `assign_lanes`, `UpDown(…)` and `routes_to` take memory in proportion to the links and the routes, and that a large number for a node or a lane costs none.
 - That a million routes can be handled, which test/full_size.stet runs.
 - That a project which imports the package can run and prove the example above. test/import.sh does that.
 

@@ -35,8 +35,8 @@ pub fn Network.check(self, routes: [Route]) -> Verdict fails BadRoute {
   }
 }
 
-// Writes a line for each step of a circle. If this network lacks one of its links, the line says
-// so in place of that link's nodes.
+// Writes a line for each step of a circle that this network's `check` found. Links are looked up by
+// number, so another network may give the wrong nodes. If it lacks a link, the line says so.
 pub fn Network.describe(self, circle: Circle) -> Text {
   claim never panics
   claim terminates
