@@ -53,7 +53,7 @@ pub fn UpDown.forwarding_table(self) -> Map<Entry, Channel> {
   prove every routes: List<Route> {
     if @network.are_journeys(routes, table) { is_safe(routes) }
   } by {
-    journeys_are_safe(self, routes, table)
+    allowed_routes_are_safe(self, routes)
   }
 
   table
@@ -107,16 +107,6 @@ pub spec fn UpDown.keeps_to_turns(self, table: Map<Entry, Channel>) -> Bool {
 // Each route is the whole journey of a packet that follows the table.
 pub spec fn Network.are_journeys(self, routes: [Route], table: Map<Entry, Channel>) -> Bool {
   every route in routes { @has_path(route) and @obeys_table(route, route.to, table) }
-}
-
-// Packets that follow such a table make no banned turn, so they can't jam.
-proof fn journeys_are_safe(up_down: UpDown, routes: [Route], table: Map<Entry, Channel>) {
-  require up_down.keeps_to_turns(table), up_down.network.are_journeys(routes, table)
-  claim is_safe(routes)
-
-  prove every route in routes { up_down.allows(route) }
-
-  allowed_routes_are_safe(up_down, routes)
 }
 
 // The ranks fall along a journey, so it ends, and takes no link twice.

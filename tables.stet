@@ -52,6 +52,7 @@ fn Network.follow_entry(self, entry: Entry, table: Map<Entry, Channel>) -> Route
   if entry.node >= @node_count { fail BadEntry { entry, fault: :unknown_node } }
   var route = Route { from: entry.node, to: entry.node, channels: [] }
   while route.to != entry.destination {
+    // The route is the packet's journey so far, so any fault that's found here is the packet's own.
     invariant @is_under_way(route, entry, table)
     invariant every whole: Route {
       if @is_traced(whole, entry, table) {
