@@ -14,6 +14,7 @@ part depth
 part rebuild
 part forwarding
 part lanes
+part lane_counts
 part proofs/lanes
 
 import ./acyclic { AcyclicGraph, ranks_rise }
