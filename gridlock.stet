@@ -15,6 +15,8 @@ part rebuild
 part forwarding
 part lanes
 part lane_counts
+part channel_graph
+part hop_lanes
 part proofs/lanes
 
 import ./acyclic { AcyclicGraph, ranks_rise }
