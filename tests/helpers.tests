@@ -1,6 +1,7 @@
 // Networks and routes that several test files use.
 
-import gridlock { Channel, Circle, Link, Network, Route, Verdict, two_way }
+import gridlock { Channel, Circle, Entry, Link, Network, Route, Verdict, two_way }
+import random
 
 // Link i leads from node i to the next.
 pub fn one_way_ring(size: Size) -> Network {
@@ -44,6 +45,53 @@ pub fn route_of(walk: Walk) -> Route {
   }
 
   route
+}
+
+// Has one-way links, and may have doubled links and loops. Each node has a way out.
+pub fn random_network(edit rng: random.Rng) -> Network {
+  node_count = 1 + rng.below(16)
+  var links = List.filled_by(node_count, from => Link { from, to: (from + 1) % node_count })
+  for _ in 0..rng.below(2 * node_count) {
+    links.push(Link { from: rng.below(node_count), to: rng.below(node_count) })
+  }
+
+  rng.shuffle(edit links)
+  Network(node_count, links)
+}
+
+// Wanders for up to eight hops in any lanes. Now and then it takes a link twice.
+pub fn random_route(network: Network, edit rng: random.Rng) -> Route {
+  from = rng.below(network.node_count)
+  var route = Route { from, to: from, channels: [] }
+  for _ in 0..rng.below(9) {
+    numbers = List<Size>.filled_by(network.links.size, number => number)
+    exits = numbers.filter(number => network.links[number].from == route.to)
+    link = exits[rng.below(exits.size)]
+    if route.channels.any(channel => channel.link == link) and rng.below(200) > 0 { break }
+    route.channels.push(Channel { link, lane: rng.below(3) })
+    route.to = network.links[link].to
+  }
+
+  route
+}
+
+// Sends the packets for each destination along a random tree.
+pub fn random_table(network: Network, edit rng: random.Rng) -> Map<Entry, Channel> {
+  var table = Map<Entry, Channel>(), numbers = List<Size>.filled_by(network.links.size, i => i)
+  for destination in 0..network.node_count {
+    for _ in 0..network.node_count {
+      rng.shuffle(edit numbers)
+      for link in numbers {
+        Link { from, to } = network.links[link]
+        if from != destination
+            and (to == destination or table.has(Entry { node: to, destination })) {
+          _ = table.get_or_insert(Entry { node: from, destination }, Channel { link })
+        }
+      }
+    }
+  }
+
+  table
 }
 
 // A slow model of the spec. It puts a packet at each place where one can wait, and lets go of any

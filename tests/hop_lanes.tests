@@ -1,5 +1,10 @@
-import gridlock { BadLaneCounts, BadRoute, Channel, Link, Network, NoLaneForRoute, Route }
-import ./helpers { one_way_ring, round_the_ring }
+import gridlock {
+  BadLaneCounts, BadRoute, Channel, LaneCount, Link, Network, NoLaneForRoute, Route,
+}
+import random
+import ./helpers {
+  Walk, can_jam, complete, one_way_ring, random_network, random_route, round_the_ring, route_of,
+}
 
 fn lanes_of(routes: [Route]) -> List<List<Size>> {
   routes.map(route => route.channels.map(channel => channel.lane))
@@ -101,6 +106,82 @@ test "wrong counts are reported first, and then a broken route, even a later one
     route: 4,
     flaw: :unknown_link(9),
   }
+}
+
+// A slow model of the rule. It tries each lane in turn, and asks whether packets could then jam.
+fn model(routes: [Route], counts: [LaneCount]) -> List<Route> fails NoLaneForRoute {
+  channels = routes.flat_map(route => route.channels)
+  if channels.all(channel => channel.lane < counts[channel.link]) and not can_jam(routes) {
+    return copy routes
+  }
+
+  var placed = List<Route>()
+  for number, route in routes {
+    var rest = List<Channel>()
+    for hop in route.channels.reversed() {
+      var lanes = List<Size>.filled_by(Size(counts[hop.link]), lane => lane)
+      match rest.first() {
+        some(next) => lanes.sort_by(lane => (lane < next.lane, (lane - next.lane).abs()))
+        none => lanes.truncate(1)
+      }
+
+      options = lanes.map(lane => [Channel { link: hop.link, lane }] + rest)
+      rest = options.first_where(
+        option => not can_jam(placed + [Route { ..route, channels: option }])
+      ) else fail NoLaneForRoute { route: number, link: hop.link }
+    }
+
+    placed.push(Route { ..route, channels: rest })
+  }
+
+  placed
+}
+
+fn expect_as_model(network: Network, routes: [Route], counts: [LaneCount]) {
+  expected = model(routes, counts) catch problem {
+    expect network.assign_hop_lanes(routes, :per_link(counts)) fails NoLaneForRoute { route, link }
+      and NoLaneForRoute { route, link } == problem
+    return
+  }
+
+  placed = network.assign_hop_lanes(routes, :per_link(counts))
+  expect placed == expected and not can_jam(placed)
+
+  // The lanes that the answer needs are enough to get it again, and it's kept if it's given back.
+  needed = network.lanes_needed(placed)
+  expect network.assign_hop_lanes(routes, :per_link(needed)) == placed
+  expect network.assign_hop_lanes(placed, :per_link(needed)) == placed
+}
+
+type FewLanes = Int where 0 <= it <= 3
+
+test "each hop takes the first lane in which nothing can jam" (walks: List<Walk>, count: FewLanes) {
+  expect_as_model(complete(), walks.map(route_of), List.filled(16, count))
+}
+
+test "the same holds on networks of any shape, whose links differ" (seed: u64) {
+  var rng = random.new(seed)
+  network = random_network(edit rng)
+  routes = List.filled_by(rng.below(40), _ => random_route(network, edit rng))
+  fewest = each(0, 1, 2)
+  counts = List<LaneCount>.filled_by(network.links.size, _ => fewest + rng.below(4))
+  expect_as_model(network, routes, counts)
+}
+
+// Long walks on few links climb through many lanes, and have to come down where a link has few.
+test "the same holds when routes take links again and again" (seed: u64) {
+  var rng = random.new(seed)
+  routes = List.filled_by(1 + rng.below(6), _ => {
+    complete().route(List.filled_by(1 + rng.below(12), _ => rng.below(3)))
+  })
+
+  expect_as_model(complete(), routes, List.filled_by(16, _ => 2 + rng.below(5)))
+}
+
+test "a lane for each hop of the longest route is always enough" (walks: List<Walk>) {
+  routes = walks.map(route_of)
+  longest = routes.map(route => route.channels.size).max() else 0
+  expect not can_jam(complete().assign_hop_lanes(routes, :all(longest)))
 }
 
 test "a failure says what's wrong" {

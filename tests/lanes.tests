@@ -1,6 +1,9 @@
-import gridlock { BadRoute, Channel, Entry, Link, Network, OutOfLanes, RepeatedLink, Route, UpDown }
+import gridlock { BadRoute, Channel, Entry, Network, OutOfLanes, RepeatedLink, Route, UpDown }
 import random
-import ./helpers { Walk, can_jam, complete, one_way_ring, ring, round_the_ring, route_of }
+import ./helpers {
+  Walk, can_jam, complete, one_way_ring, random_network, random_route, random_table, ring,
+  round_the_ring, route_of,
+}
 
 fn lanes_of(routes: [Route]) -> List<Size> { routes.map(route => route.channels[0].lane) }
 
@@ -85,58 +88,11 @@ test "the same holds when many routes compete" (seed: u64, lane_count: LaneCount
   expect_lowest_lanes(complete(), routes, lane_count + 1)
 }
 
-// Has one-way links, and may have doubled links and loops. Each node has a way out.
-fn random_network(edit rng: random.Rng) -> Network {
-  node_count = 1 + rng.below(16)
-  var links = List.filled_by(node_count, from => Link { from, to: (from + 1) % node_count })
-  for _ in 0..rng.below(2 * node_count) {
-    links.push(Link { from: rng.below(node_count), to: rng.below(node_count) })
-  }
-
-  rng.shuffle(edit links)
-  Network(node_count, links)
-}
-
-// Wanders for up to eight hops in any lanes. Now and then it takes a link twice.
-fn random_route(network: Network, edit rng: random.Rng) -> Route {
-  from = rng.below(network.node_count)
-  var route = Route { from, to: from, channels: [] }
-  for _ in 0..rng.below(9) {
-    numbers = List<Size>.filled_by(network.links.size, number => number)
-    exits = numbers.filter(number => network.links[number].from == route.to)
-    link = exits[rng.below(exits.size)]
-    if route.channels.any(channel => channel.link == link) and rng.below(200) > 0 { break }
-    route.channels.push(Channel { link, lane: rng.below(3) })
-    route.to = network.links[link].to
-  }
-
-  route
-}
-
 test "the same holds on networks of any shape" (seed: u64) {
   var rng = random.new(seed)
   network = random_network(edit rng)
   routes = List.filled_by(rng.below(50), _ => random_route(network, edit rng))
   expect_lowest_lanes(network, routes, each(rng.below(5), routes.size))
-}
-
-// Sends the packets for each destination along a random tree.
-fn random_table(network: Network, edit rng: random.Rng) -> Map<Entry, Channel> {
-  var table = Map<Entry, Channel>(), numbers = List<Size>.filled_by(network.links.size, i => i)
-  for destination in 0..network.node_count {
-    for _ in 0..network.node_count {
-      rng.shuffle(edit numbers)
-      for link in numbers {
-        Link { from, to } = network.links[link]
-        if from != destination
-            and (to == destination or table.has(Entry { node: to, destination })) {
-          _ = table.get_or_insert(Entry { node: from, destination }, Channel { link })
-        }
-      }
-    }
-  }
-
-  table
 }
 
 // The rest of a table's route is one of its routes too, and fits in any lane that the whole does.
