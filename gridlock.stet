@@ -17,6 +17,7 @@ part lanes
 part lane_counts
 part channel_graph
 part hop_lanes
+part table_lanes
 part proofs/lanes
 
 import ./acyclic { AcyclicGraph, ranks_rise }

@@ -39,19 +39,28 @@ pub fn Network.follow(self, table: Map<Entry, Channel>) -> List<Route> fails Bad
     table.has(entry) and not @arrives(entry, table) and @has_fault(entry, fault, table)
   }
 
-  table.keys().map(entry => @follow_entry(entry, table))
+  table.keys().map(entry => @follow_until(entry, table, _ => false))
 }
 
-fn Network.follow_entry(self, entry: Entry, table: Map<Entry, Channel>) -> Route fails BadEntry {
-  claim if succeeds { @is_traced(result, entry, table) }
-  claim succeeds == @arrives(entry, table)
+// Follows a packet until it arrives, or gets to an entry from which its journey is already known.
+fn Network.follow_until(
+  self,
+  entry: Entry,
+  table: Map<Entry, Channel>,
+  is_known: fn(Entry) -> Bool,
+) -> Route fails BadEntry {
+  claim if succeeds {
+    @is_under_way(result, entry, table)
+      and (result.to == entry.destination or is_known(Entry { ..entry, node: result.to }))
+  }
+
   claim if fails BadEntry { entry: named, fault } {
-    named == entry and @has_fault(entry, fault, table)
+    named == entry and not @arrives(entry, table) and @has_fault(entry, fault, table)
   }
 
   if entry.node >= @node_count { fail BadEntry { entry, fault: :unknown_node } }
   var route = Route { from: entry.node, to: entry.node, channels: [] }
-  while route.to != entry.destination {
+  while route.to != entry.destination and not is_known(Entry { ..entry, node: route.to }) {
     // The route is the packet's journey so far, so any fault that's found here is the packet's own.
     invariant @is_under_way(route, entry, table)
     invariant every whole: Route {
