@@ -1,6 +1,8 @@
 // Runs and times each job on the million routes of two networks of 1,024 nodes.
 
-import gridlock { Channel, Entry, Network, UpDown, two_way }
+import gridlock {
+  Channel, Entry, LaneCount, Network, NoLaneForEntry, NoLaneForRoute, Route, UpDown, two_way,
+}
 import random
 
 fn torus(side: Size) -> Network {
@@ -55,7 +57,45 @@ fn lap(edit start: MonotonicTime, what: Str) {
 
 data Wrong { job: Text }
 
-fn run(name: Str, network: Network, lane_count: Size) {
+// The routes need just this many lanes when each hop has its own, and run out with one fewer.
+fn run_hop_lanes(
+  network: Network,
+  table: Map<Entry, Channel>,
+  routes: [Route],
+  lane_count: LaneCount,
+) {
+  var start = Clock.monotonic()
+  placed = network.assign_hop_lanes(routes, :all(1 << 40))
+  lap(edit start, "gave each hop a lane")
+
+  needed = network.lanes_needed(placed)
+  lap(
+    edit start,
+    "counted {needed.max() else 0} lanes at most, and {needed.sum()} in all on {needed.size} links",
+  )
+  if needed.max() != lane_count or network.check(placed) is not :safe {
+    fail Wrong { job: "assign_hop_lanes" }
+  }
+
+  lap(edit start, "checked the hops' lanes")
+
+  moved = network.assign_table_lanes(table, :per_link(needed))
+  lap(edit start, "gave each entry a lane")
+  if network.follow(moved) != placed { fail Wrong { job: "assign_table_lanes" } }
+  lap(edit start, "compared the table with the routes")
+
+  _ = network.assign_hop_lanes(routes, :all(lane_count - 1)) catch NoLaneForRoute(stuck) {
+    lap(edit start, "ran out of {lane_count - 1} lanes at route {stuck.route}")
+    _ = network.assign_table_lanes(table, :all(lane_count - 1)) catch NoLaneForEntry(problem) {
+      lap(edit start, "ran out for the table too")
+      if problem == NoLaneForEntry { entry: table.key_at(stuck.route), link: stuck.link } { return }
+    }
+  }
+
+  fail Wrong { job: "running out" }
+}
+
+fn run(name: Str, network: Network, lane_count: Size, hop_lane_count: LaneCount) {
   pair_count = network.node_count * (network.node_count - 1)
   table = shortest_table(network)
   Console.print(name)
@@ -89,9 +129,11 @@ fn run(name: Str, network: Network, lane_count: Size) {
   if safe_table.size != pair_count or network.check(network.follow(safe_table)) is not :safe {
     fail Wrong { job: "forwarding_table" }
   }
+
+  run_hop_lanes(network, table, routes, hop_lane_count)
 }
 
 fn main() {
-  run("torus", torus(32), 3)
-  run("irregular", irregular(1024), 19)
+  run("torus", torus(32), 3, 3)
+  run("irregular", irregular(1024), 19, 5)
 }

@@ -1,6 +1,6 @@
 // A call's memory has to stay in proportion to what it's given and what it returns.
 
-import gridlock { Channel, Entry, Network, NotConnected, UpDown, two_way }
+import gridlock { Channel, Entry, Link, Network, NotConnected, Route, UpDown, two_way }
 import random
 import tasks
 
@@ -47,6 +47,29 @@ test "no job takes much more memory than its network and its routes" (seed: u64)
   expect within_memory(size, () => up_down.routes_to(destination)) == routes
   expect within_memory(size, () => network.check(routes)) is :safe
   expect within_memory(size, () => network.assign_lanes(routes, 1)) == routes
+
+  // No link has this lane, so every hop has to be placed.
+  misplaced = routes.map(route => Route {
+    ..route,
+    channels: route.channels.map(channel => Channel { ..channel, lane: 1 }),
+  })
+
+  expect within_memory(size, () => network.assign_hop_lanes(misplaced, :all(1))) == routes
+}
+
+// The table's routes would have 400 million hops.
+test "a table of long journeys takes memory in proportion to its entries" {
+  size = 20_000
+  network = Network(size, List.filled_by(size, i => Link { from: i, to: (i + 1) % size }))
+  var table = Map<Entry, Channel>()
+  for destination in [0, size / 2] {
+    for node in 0..size { table[Entry { node, destination }] = Channel { link: node } }
+  }
+
+  moved = within_memory(2 * size + table.size, () => network.assign_table_lanes(table, :all(2)))
+  expect moved.size == table.size and moved != table
+  expect within_memory(2 * size + table.size, () => network.assign_table_lanes(moved, :all(2)))
+    == moved
 }
 
 // One pair of links can't connect this many nodes.
@@ -64,6 +87,9 @@ test "a node, a lane or a count costs nothing for being a large number" (
   expect within_memory(5, () => network.follow(table)).size == 1
   expect within_memory(4, () => network.check(routes)) is :safe
   expect within_memory(4, () => network.assign_lanes(routes, max(lane, 1))).size == 1
+  expect within_memory(4, () => network.assign_hop_lanes(routes, :all(max(lane, 1)))).size == 1
+  expect within_memory(5, () => network.assign_table_lanes(table, :all(max(lane, 1)))).size == 1
+  expect within_memory(4, () => network.lanes_needed(routes))[0] == lane + 1
   expect within_memory(2, () => UpDown(network, a)) fails NotConnected { node }
     and node != a
     and node != b
