@@ -19,12 +19,17 @@ BadLaneCounts is Shown {
 }
 
 fn Network.validate_counts(self, counts: LaneCounts) fails BadLaneCounts {
+  claim succeeds == @has_counts(counts)
+  claim if fails BadLaneCounts(problem) { @is_miscounted(problem, counts) }
+
   if counts is :per_link(list) and list.size != @links.size {
     fail BadLaneCounts { counts: list.size, links: @links.size }
   }
 }
 
 fn LaneCounts.on(self, link: Size) -> LaneCount {
+  claim result == count_on(link, self)
+
   match self {
     :all(count) => count
     :per_link(counts) => counts[link]
@@ -35,13 +40,72 @@ fn LaneCounts.has(self, channel: Channel) -> Bool { channel.lane < @on(channel.l
 
 // Returns, for each link, its highest lane in use plus one, or 0 if no route takes it.
 pub fn Network.lanes_needed(self, routes: [Route]) -> List<LaneCount> fails BadRoute {
+  claim never panics
+  claim terminates
+  claim succeeds == every route in routes { @has_path(route) }
+  claim if fails BadRoute { route, flaw } {
+    @is_first_broken(route, routes) and @has_flaw(routes[route], flaw)
+  }
+
+  // The counts are enough, and each link uses the highest of its lanes.
+  claim if succeeds {
+    result.size == @links.size and are_within(routes, :per_link(result))
+  }
+
+  claim if succeeds {
+    every link, count in result { count == 0 or is_used(link, count - 1, routes) }
+  }
+
   @validate(routes)
   var counts = List<LaneCount>.filled(@links.size, 0)
-  for route in routes {
-    for channel in route.channels {
+  for number, route in routes {
+    invariant counts.size == @links.size and are_within(routes[..number], :per_link(counts))
+    invariant every link, count in counts { count == 0 or is_used(link, count - 1, routes) }
+
+    for hop, channel in route.channels {
+      invariant counts.size == @links.size and are_within(routes[..number], :per_link(counts))
+      invariant every i in 0..hop { route.channels[i].lane < counts[route.channels[i].link] }
+      invariant every link, count in counts { count == 0 or is_used(link, count - 1, routes) }
+
       counts[channel.link] = max(counts[channel.link], channel.lane + 1)
     }
   }
 
   counts
+}
+
+pub spec fn Network.has_counts(self, counts: LaneCounts) -> Bool {
+  if counts is :per_link(list) { list.size == @links.size }
+}
+
+// What the failure's message says is true.
+pub spec fn Network.is_miscounted(self, problem: BadLaneCounts, counts: LaneCounts) -> Bool {
+  counts is :per_link(list)
+    and problem.counts == list.size
+    and problem.links == @links.size
+    and list.size != @links.size
+}
+
+spec fn is_counted(link: Size, counts: LaneCounts) -> Bool {
+  if counts is :per_link(list) { link < list.size }
+}
+
+pub spec fn count_on(link: Size, counts: LaneCounts) -> LaneCount {
+  match counts {
+    :all(count) => count
+    :per_link(list) => list.get(link) else 0
+  }
+}
+
+// Every hop is in a lane that its link has.
+pub spec fn are_within(routes: [Route], counts: LaneCounts) -> Bool {
+  every route in routes {
+    every channel in route.channels { channel.lane < count_on(channel.link, counts) }
+  }
+}
+
+pub spec fn is_used(link: Int, lane: Int, routes: [Route]) -> Bool {
+  any route in routes {
+    any channel in route.channels { channel.link == link and channel.lane == lane }
+  }
 }
