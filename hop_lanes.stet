@@ -38,6 +38,7 @@ pub fn Network.assign_hop_lanes(self, routes: [Route], counts: LaneCounts) -> Li
   }
 
   claim if fails NoLaneForRoute { route, link } { runs_out(route, link, routes, counts) }
+  claim if are_valid and every route in routes { is_ample(route, counts) } { succeeds }
 
   @validate_counts(counts)
   @validate(routes)
@@ -52,12 +53,30 @@ pub fn Network.assign_hop_lanes(self, routes: [Route], counts: LaneCounts) -> Li
     invariant are_waits_of(graph.waits, placed)
 
     spec earlier = placed
+    proof ample_routes_never_run_out(number, routes, counts)
     placed.push(place_route(route, number, counts, edit graph, proof_only(placed)))
     proof hop_assignment_grows(earlier, placed[number], routes, counts)
   }
 
   proof accepted_routes_are_safe(graph, placed)
   placed
+}
+
+// Assigning the same routes again, with the counts that their answer needs, gives the same answer.
+pub proof fn needed_lanes_give_same_answer(network: Network, routes: [Route], counts: LaneCounts) {
+  claim if network.assign_hop_lanes(routes, counts) returns placed {
+    network.assign_hop_lanes(routes, :per_link(network.lanes_needed(placed))) == placed
+  }
+
+  if network.assign_hop_lanes(routes, counts) returns placed {
+    prove every route in placed { network.has_path(route) }
+    needed = LaneCounts.per_link(network.lanes_needed(placed))
+    prove every link: Size { count_on(link, needed) <= count_on(link, counts) }
+    if not (are_within(routes, counts) and is_safe(routes)) {
+      fewer_lanes_will_do(placed, routes, counts, needed)
+      rule_has_one_outcome(placed, routes, needed)
+    }
+  }
 }
 
 fn has_no_circle(waits: Set<Wait>, routes: ProofOnly<List<Route>>) -> Bool {
@@ -119,6 +138,11 @@ fn place_route(
 
 pub spec fn have_same_paths(a: [Route], b: [Route]) -> Bool {
   a.size == b.size and every i in 0..a.size { has_same_path(a[i], b[i]) }
+}
+
+// Each of the route's links has a lane for each of its hops.
+pub spec fn is_ample(route: Route, counts: LaneCounts) -> Bool {
+  every channel in route.channels { route.channels.size <= count_on(channel.link, counts) }
 }
 
 // Each hop of each route is in the lane that the rule gives it, beside the routes before it.
