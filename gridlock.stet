@@ -22,6 +22,8 @@ part proofs/lanes
 part proofs/channel_graph
 part proofs/hop_lanes
 part proofs/hop_laws
+part proofs/table_routes
+part proofs/table_lanes
 
 import ./acyclic { AcyclicGraph, ranks_rise }
 import ./edges { Edge, edges_of, has_cycle, is_cycle_of, simple_path_has_no_cycle }
