@@ -21,7 +21,6 @@ fn ChannelGraph.try_add(edit self, wait: Wait) -> Bool {
   held = @number_of(wait.held)
   wanted = @number_of(wait.wanted)
   spec edges = @graph.edges + [Edge { from: held, to: wanted }]
-  prove edges_of([held, wanted]) == [Edge { from: held, to: wanted }]
   proof cycle_is_circle(wait, @waits, edges, @channels)
   if not @graph.try_add_path([held, wanted]) { return false }
   @waits = proof_only(@waits + [wait])
@@ -52,16 +51,12 @@ fn ChannelGraph.place_hop(edit self, link: Size, count: LaneCount, next: Channel
 
   // However large the count is, this stops by the first lane that nothing waits on.
   for lane in wanted.lane..count {
-    invariant @waits == old @waits
-    invariant every tried in wanted.lane..lane { is_blocked(link, tried, wanted, @waits) }
-
     held = Channel { link, lane }
     if @try_add(Wait { held, wanted }) { return held }
   }
 
   for lane in reverse 0..min(wanted.lane, count) {
     invariant @waits == old @waits
-    invariant every tried in lane..count { is_blocked(link, tried, wanted, @waits) }
 
     held = Channel { link, lane }
     if @try_add(Wait { held, wanted }) { return held }

@@ -71,7 +71,6 @@ pub proof fn needed_lanes_give_same_answer(network: Network, routes: [Route], co
   if network.assign_hop_lanes(routes, counts) returns placed {
     prove every route in placed { network.has_path(route) }
     needed = LaneCounts.per_link(network.lanes_needed(placed))
-    prove every link: Size { count_on(link, needed) <= count_on(link, counts) }
     if not (are_within(routes, counts) and is_safe(routes)) {
       fewer_lanes_will_do(placed, routes, counts, needed)
       rule_has_one_outcome(placed, routes, needed)
@@ -118,8 +117,10 @@ fn place_route(
   var moved = route
   for hop in reverse 0..route.channels.size {
     invariant has_same_path(moved, route)
+
+    // The later hops keep the rule, and the graph has just the waits that have been placed.
     invariant is_placed_from(hop, moved, earlier, counts)
-    invariant are_waits_so_far(graph.waits, hop, moved, earlier)
+      and are_waits_so_far(graph.waits, hop, moved, earlier)
 
     spec before = graph.waits
     link = route.channels[hop].link
@@ -132,7 +133,6 @@ fn place_route(
     moved.channels[hop] = channel
   }
 
-  proof whole_route_is_placed(moved, earlier, counts, graph.waits)
   moved
 }
 

@@ -58,15 +58,8 @@ pub fn Network.lanes_needed(self, routes: [Route]) -> List<LaneCount> fails BadR
 
   @validate(routes)
   var counts = List<LaneCount>.filled(@links.size, 0)
-  for number, route in routes {
-    invariant counts.size == @links.size and are_within(routes[..number], :per_link(counts))
-    invariant every link, count in counts { count == 0 or is_used(link, count - 1, routes) }
-
-    for hop, channel in route.channels {
-      invariant counts.size == @links.size and are_within(routes[..number], :per_link(counts))
-      invariant every i in 0..hop { route.channels[i].lane < counts[route.channels[i].link] }
-      invariant every link, count in counts { count == 0 or is_used(link, count - 1, routes) }
-
+  for route in routes {
+    for channel in route.channels {
       counts[channel.link] = max(counts[channel.link], channel.lane + 1)
     }
   }

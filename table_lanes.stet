@@ -129,11 +129,7 @@ fn Network.validate_table(self, table: Map<Entry, Channel>) fails BadEntry {
 
     leg = @follow_until(entry, table, other => arriving.has(other))
     proof leg_arrives(self, leg, entry, table)
-    for channel in leg.channels {
-      invariant every other in arriving { @arrives(other, table) }
-
-      arriving.add(@entry_before(channel, entry.destination))
-    }
+    for channel in leg.channels { arriving.add(@entry_before(channel, entry.destination)) }
   }
 }
 
@@ -149,10 +145,6 @@ fn Network.table_waits(
   proof entries_lead_on(self, table, routes)
   var waits = Set<Wait>()
   for entry, held in table {
-    invariant every wait in waits {
-      any key in table.keys() { @wait_of(key, table) == wait }
-    }
-
     invariant every key in table.keys() {
       if not _rest.has(key) and @wait_of(key, table) is some(wait) { waits.has(wait) }
     }

@@ -67,10 +67,6 @@ fn Network.follow_until(
   while route.to != entry.destination and not is_known(Entry { ..entry, node: route.to }) {
     // The route is the packet's journey so far, so any fault that's found here is the packet's own.
     invariant @is_under_way(route, entry, table)
-    invariant every channel in route.channels {
-      not is_known(@entry_before(channel, entry.destination))
-    }
-
     invariant every whole: Route {
       if @is_traced(whole, entry, table) {
         route.channels.size <= whole.channels.size

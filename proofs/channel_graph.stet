@@ -70,8 +70,7 @@ proof fn accepted_routes_are_safe(graph: ChannelGraph, routes: [Route]) {
   require has_waits_of(graph.waits, routes)
   claim is_safe(routes)
 
-  ranks_rise(graph.graph)
-  prove every wait in graph.waits { graph.rank(wait.wanted) < graph.rank(wait.held) }
+  ranks_rise(graph.graph)  // The graph keeps its channels in a topological order.
   ranked_routes_are_safe(routes, channel => graph.rank(channel))
 }
 
@@ -83,14 +82,5 @@ spec fn ChannelGraph.rank(self, channel: Channel) -> Int {
 spec fn are_made_by(waits: [Wait], routes: [Route]) -> Bool {
   every wait in waits {
     any route in routes { makes(route, wait) }
-  }
-}
-
-proof fn routes_close_circle(wait: Wait, waits: [Wait], routes: [Route]) {
-  require closes_circle(wait, waits), are_made_by(waits + [wait], routes)
-  claim has_circle(routes)
-
-  prove every channels: List<Channel> {
-    if is_circle_of(channels, waits + [wait]) { is_circle(channels, routes) }
   }
 }

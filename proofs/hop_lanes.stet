@@ -47,15 +47,10 @@ proof fn blocked_hop_does_not_fit(
   claim not hop_fits(hop, lane, route, earlier)
 
   rest = rest_of(route, hop, lane)
-  prove every i in hop + 2..route.channels.size {
-    wait_before(i - hop, rest) == wait_before(i, route)
-  }
 
   prove every wait in waits {
     if makes_from(hop + 1, route, wait) { makes(rest, wait) }
   }
-
-  routes_close_circle(wait_before(1, rest), waits, earlier + [rest])
 }
 
 proof fn accepted_hop_fits(hop: Int, route: Route, earlier: [Route], graph: ChannelGraph) {
@@ -63,7 +58,6 @@ proof fn accepted_hop_fits(hop: Int, route: Route, earlier: [Route], graph: Chan
   claim hop_fits(hop, route.channels[hop].lane, route, earlier)
 
   rest = rest_of(route, hop, route.channels[hop].lane)
-  prove every i in 1..rest.channels.size { wait_before(i, rest) == wait_before(hop + i, route) }
   accepted_routes_are_safe(graph, earlier + [rest])
 }
 
@@ -112,8 +106,6 @@ spec fn end_alike(start: Int, a: Route, b: Route) -> Bool {
 proof fn rests_are_alike(hop: Int, a: Route, b: Route) {
   require 0 <= hop < a.channels.size, end_alike(hop + 1, a, b)
   claim every lane: Size { rest_of(a, hop, lane) == rest_of(b, hop, lane) }
-
-  prove a.channels[hop + 1..] == b.channels[hop + 1..]
 }
 
 proof fn first_lane_carries_over(
@@ -127,8 +119,6 @@ proof fn first_lane_carries_over(
     end_alike(hop, a, b),
     is_in_first_lane(hop, a, earlier, counts)
   claim is_in_first_lane(hop, b, earlier, counts)
-
-  rests_are_alike(hop, a, b)
 }
 
 proof fn first_fit_is_placed(
@@ -155,12 +145,7 @@ proof fn first_fit_is_placed(
   claim are_waits_so_far(graph.waits, hop, moved, earlier)
 
   prove every i in hop + 2..route.channels.size { wait_before(i, moved) == wait_before(i, route) }
-  prove are_made_so_far(before, hop + 1, moved, earlier)
-  prove if next is some(wanted) {
-    wait_before(hop + 1, moved) == Wait { held: channel, wanted }
-  }
 
-  prove has_waits_so_far(graph.waits, hop, moved, earlier)
   first_fit_is_first_lane(hop, moved, earlier, counts, before, graph)
   prove every i in hop + 1..route.channels.size { is_in_first_lane(i, moved, earlier, counts) } by {
     first_lane_carries_over(i, route, moved, earlier, counts)
@@ -188,8 +173,6 @@ proof fn no_fit_is_stuck(
   prove every lane in 0..count_on(link, counts) { not hop_fits(hop, lane, moved, earlier) } by {
     blocked_hop_does_not_fit(hop, lane, moved, earlier, waits)
   }
-
-  prove is_stuck_at(hop, moved, earlier, counts)
 }
 
 proof fn whole_route_is_placed(route: Route, earlier: [Route], counts: LaneCounts, waits: [Wait]) {
@@ -201,6 +184,4 @@ proof fn hop_assignment_grows(placed: [Route], route: Route, routes: [Route], co
   require placed.size < routes.size, is_hop_assignment(placed, routes[..placed.size], counts)
   require has_same_path(route, routes[placed.size]), is_placed_from(0, route, placed, counts)
   claim is_hop_assignment(placed + [route], routes[..placed.size + 1], counts)
-
-  prove every i in 0..=placed.size { (placed + [route])[..i] == placed[..i] }
 }

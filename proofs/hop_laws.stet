@@ -12,8 +12,6 @@ proof fn placements_agree(start: Int, a: Route, b: Route, earlier: [Route], coun
   if start < a.channels.size {
     placements_agree(start + 1, a, b, earlier, counts)
     rests_are_alike(start, a, b)
-    prove is_in_first_lane(start, a, earlier, counts)
-      and is_in_first_lane(start, b, earlier, counts)
   }
 }
 
@@ -31,7 +29,6 @@ proof fn hop_assignments_agree(count: Int, a: [Route], b: [Route], counts: LaneC
   if count > 0 {
     hop_assignments_agree(count - 1, a, b, counts)
     placements_agree(0, a[count - 1], b[count - 1], a[..count - 1], counts)
-    prove a[count - 1] == b[count - 1]
   }
 }
 
@@ -53,8 +50,6 @@ proof fn placed_route_is_not_stuck(
     if is_stuck_at(hop, moved, earlier, counts) {
       placements_agree(hop + 1, placed, moved, earlier, counts)
       rests_are_alike(hop, placed, moved)
-      prove is_in_first_lane(hop, placed, earlier, counts)
-      prove hop_fits(hop, placed.channels[hop].lane, moved, earlier)
     }
   }
 }
@@ -90,12 +85,6 @@ proof fn fewer_lanes_will_do(
   require is_hop_assignment(placed, routes, counts), are_within(placed, fewer)
   require every link: Size { count_on(link, fewer) <= count_on(link, counts) }
   claim is_hop_assignment(placed, routes, fewer)
-
-  prove every i, route in placed {
-    every hop in 0..route.channels.size { is_in_first_lane(hop, route, placed[..i], fewer) }
-  } by {
-    prove is_in_first_lane(hop, route, placed[..i], counts)
-  }
 }
 
 spec fn never_rises_from(start: Int, route: Route) -> Bool {
@@ -114,15 +103,10 @@ proof fn higher_lane_fits(hop: Int, lane: Size, route: Route, earlier: [Route]) 
 
   rest = rest_of(route, hop, lane)
   later = rest_of(route, hop + 1, route.channels[hop + 1].lane)
-  prove every i in 2..rest.channels.size { wait_before(i, rest) == wait_before(i - 1, later) }
-  prove never_rises_from(0, rest)
   prove every channels: List<Channel> {
     if is_circle(channels, earlier + [rest]) { is_circle(channels, earlier + [later]) }
   } by {
     circle_stays_in_lane(channels, earlier + [rest])
-    prove every i in 0..channels.size {
-      if makes(rest, wait_after(channels, i)) { makes(later, wait_after(channels, i)) }
-    }
   }
 }
 
@@ -130,10 +114,7 @@ proof fn circle_stays_in_lane(channels: [Channel], routes: [Route]) {
   require is_circle(channels, routes), every route in routes { never_rises_from(0, route) }
   claim every channel in channels { channel.lane == channels[0].lane }
 
-  prove every i in 0..channels.size { wait_after(channels, i).wanted.lane <= channels[i].lane }
   prove every i in 1..channels.size { channels[i].lane <= channels[i - 1].lane }
-  prove every i in 0..channels.size { channels[i].lane <= channels[0].lane }
-  prove every i in 0..channels.size { channels[channels.size - 1].lane <= channels[i].lane }
 }
 
 // With ample lanes, each hop is in the lane of the next, or the one above.
@@ -144,10 +125,8 @@ proof fn ample_lanes_never_rise(start: Int, route: Route, earlier: [Route], coun
   claim if start < route.channels.size { route.channels[start].lane < route.channels.size - start }
   decreases route.channels.size - start
 
-  if start < route.channels.size { prove is_in_first_lane(start, route, earlier, counts) }
   if start + 1 < route.channels.size {
     ample_lanes_never_rise(start + 1, route, earlier, counts)
-    prove is_in_first_lane(start + 1, route, earlier, counts)
     higher_lane_fits(start, route.channels[start + 1].lane + 1, route, earlier)
   }
 }
@@ -176,10 +155,8 @@ proof fn ample_route_is_not_stuck(route: Route, link: Size, earlier: [Route], co
       if has_same_path(moved, route) { not is_stuck_at(hop, moved, earlier, counts) }
     }
   } by {
-    prove is_ample(moved, counts)
     if is_stuck_at(hop, moved, earlier, counts) and hop + 1 < moved.channels.size {
       ample_lanes_never_rise(hop + 1, moved, earlier, counts)
-      prove is_in_first_lane(hop + 1, moved, earlier, counts)
       higher_lane_fits(hop, moved.channels[hop + 1].lane + 1, moved, earlier)
     }
   }

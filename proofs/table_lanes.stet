@@ -65,15 +65,6 @@ spec fn Network.is_settled(
   is_first_fit(held, wanted, count, waits) and waits.has(Wait { held, wanted })
 }
 
-proof fn circle_stays_closed(wait: Wait, before: [Wait], after: [Wait]) {
-  require closes_circle(wait, before), every other in before { after.has(other) }
-  claim closes_circle(wait, after)
-
-  prove every channels: List<Channel> {
-    if is_circle_of(channels, before + [wait]) { is_circle_of(channels, after + [wait]) }
-  }
-}
-
 proof fn first_fit_stays(
   held: Channel,
   wanted: Channel,
@@ -83,12 +74,6 @@ proof fn first_fit_stays(
 ) {
   require is_first_fit(held, wanted, count, before), every wait in before { after.has(wait) }
   claim is_first_fit(held, wanted, count, after)
-
-  prove every lane in 0..count {
-    if is_blocked(held.link, lane, wanted, before) { is_blocked(held.link, lane, wanted, after) }
-  } by {
-    circle_stays_closed(Wait { held: Channel { link: held.link, lane }, wanted }, before, after)
-  }
 }
 
 proof fn stays_settled(
@@ -105,17 +90,6 @@ proof fn stays_settled(
   require every entry, channel in moved { more.get(entry) == channel }
   require every wait in before { after.has(wait) }
   claim network.is_settled(held, destination, more, counts, after)
-
-  node = network.links[held.link].to
-  if node != destination {
-    first_fit_stays(
-      held,
-      moved[Entry { node, destination }],
-      count_on(held.link, counts),
-      before,
-      after,
-    )
-  }
 }
 
 // `more` is `moved` with this entry, which is new to it.
@@ -164,8 +138,6 @@ proof fn one_more_is_settled(
   if next is some(wanted) {
     first_fit_stays(held, wanted, count_on(held.link, counts), before, after)
   }
-
-  prove network.is_settled(held, entry.destination, more, counts, after)
 }
 
 // A journey uses no entry twice, so moving an entry changes just one of its hops.
@@ -190,9 +162,6 @@ proof fn one_hop_moves(
   } by {
     journey_never_returns(network, route, entry, table, min(i, hop), max(i, hop))
   }
-
-  prove network.as_moved(route, more).channels
-    == network.as_moved(route, moved).channels.with_item_at(hop, channel)
 }
 
 // Once a packet meets an entry that has been moved, so have all the rest of its journey.
@@ -231,16 +200,9 @@ proof fn rest_is_settled(
 
   if start < route.channels.size {
     held = placed.channels[start]
-    prove moved.get(network.entry_at(start, route)) == held
     prove network.is_settled(held, route.to, moved, counts, waits)
-    prove (start + 1 == route.channels.size) == (network.links[held.link].to == route.to)
-    prove if start + 1 < route.channels.size {
-      network.entry_at(start + 1, route)
-        == Entry { node: network.links[held.link].to, destination: route.to }
-    }
 
     rest_is_settled(network, start + 1, route, entry, table, moved, counts, waits)
-    prove is_first_fit(held, placed.channels.get(start + 1), count_on(held.link, counts), waits)
   }
 }
 
@@ -294,5 +256,4 @@ proof fn moved_table_gives_placed(
   claim every entry in assigned.keys() { network.arrives(entry, assigned) }
 
   prove every entry, channel in moved { assigned.get(entry) == channel }
-  prove every i, entry in assigned.keys() { network.is_traced(placed[i], entry, assigned) }
 }

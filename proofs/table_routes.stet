@@ -40,8 +40,6 @@ proof fn table_has_one_outcome(
 
   prove every i, entry in table.keys() { a[i] == b[i] } by {
     leg_starts_journey(network, a[i].channels.size, a[i], b[i], entry, table)
-    leg_starts_journey(network, b[i].channels.size, b[i], a[i], entry, table)
-    prove a[i].channels == b[i].channels
   }
 }
 
@@ -128,10 +126,6 @@ proof fn entries_are_hops(
   prove every i, entry in table.keys() {
     entry.node == entry.destination or routes[i].channels.first() == table[entry]
   }
-
-  prove every i, route in routes {
-    network.obeys_table(route, table.keys()[i].destination, table)
-  }
 }
 
 // What a packet that has just set out by this entry waits for, unless it has arrived.
@@ -191,6 +185,5 @@ proof fn entries_make_wait_graph(
     prove network.is_traced(route, table.keys()[i], table)
     entry = network.entry_before(route.channels[hop - 1], route.to)
     prove network.wait_of(entry, table) == wait_before(hop, route)
-    prove table.keys().has(entry)
   }
 }
