@@ -17,12 +17,10 @@ None.
 - Several links may join the same two nodes, and a link may lead from a node to itself. `route` takes the first link between two nodes.
 - A route from a node to itself may be empty. It makes no waits, and needs no lane.
 - `check` shows one circle, which is a shortest one through its first channel. There may be others, and shorter ones.
-- `assign_lanes` ignores the lanes that routes came with, so it may run out on routes that were already safe.
 - A route that takes a link twice can be safe if it changes lanes, but `assign_lanes` refuses it with `RepeatedLink`.
-- Hop by hop, routes that aren't already safe within their lanes are placed in order, each from its last hop back. The last hop takes lane 0. Each earlier hop tries the lane of the hop after it, then the higher lanes going up, then the lower ones going down, and takes the first that its link has in which its wait closes no circle. Running out means only that this rule found no lane.
-- A table gets the lanes that its routes would get hop by hop. If it runs out, the entry that's named is the one whose route can't be placed, so the link may be further along than the entry's own.
-- A node's entry for itself is never used, so it's kept as it is, whatever its link and lane, and doesn't count against the lanes.
-- A link needs its highest lane in use plus one, or 0 if it's idle. That can be one more than a `Size` holds, so these counts have the type `LaneCount`.
+- If a table runs out of lanes, the entry that's named is the one whose route can't be placed, so the link may be further along than the entry's own.
+- A node's entry for itself is never used, so its link and lane don't count against the lanes that the links have.
+- The largest lane needs a count that's one more than a `Size` holds. So counts have the type `LaneCount`, and a list of them has to be a `List<LaneCount>`.
 - A forwarding table may leave out pairs, but a packet that sets out by an entry has to arrive. A node's entry for itself gives an empty route.
 - A link is two-way if the network has one in the opposite direction. Rebuilt routes use one-way links too, but the two-way links alone have to connect the network, and only they count toward a node's distance from the root.
 - Where several nodes are cut off, `NotConnected` names the first that no link leads to, or else the first of them.

@@ -1,5 +1,5 @@
 # gridlock
-Packets or carts that hold one link while they wait for the next can jam in a circle. This Stet package checks routes for such circles, and shows one with the routes that make it. It can then cure them by moving routes into separate lanes, or by building new routes that climb toward a root and descend, but never climb again (up\*/down\* routing).
+Packets or carts that hold one link while they wait for the next can jam in a circle. This Stet package checks routes for such circles, and shows one with the routes that make it. It can then cure them by moving routes, or their single hops, into separate lanes, or by building new routes that climb toward a root and descend, but never climb again (up\*/down\* routing).
 
 Add it to your program with `stet add PATH/TO/THIS/FOLDER net/gridlock`.
 
@@ -20,6 +20,10 @@ fn main() {
   in_lanes = network.assign_lanes(routes, 2)
   Console.print("lanes: {in_lanes.map(route => route.channels[0].lane)}")
 
+  // Or let routes change lanes partway, which mostly takes fewer.
+  by_hop = network.assign_hop_lanes(routes, :all(2))
+  Console.print("lanes for each link: {network.lanes_needed(by_hop)}")
+
   // Or keep to one lane, and get new paths.
   rebuilt = UpDown(network, root: 0).routes()
   Console.print("{rebuilt.size} new routes")
@@ -31,9 +35,27 @@ fn main() {
 2->3 (link 4, lane 0) waits on 3->0 (link 6, lane 0): route 2
 3->0 (link 6, lane 0) waits on 0->1 (link 0, lane 0): route 3
 lanes: [0, 0, 0, 1]
+lanes for each link: [1, 0, 1, 0, 1, 0, 2, 0]
 12 new routes
 ```
 demo/main.stet is a longer example.
+
+## Which cure to choose
+- **A lane for each hop** (`assign_hop_lanes` or `assign_table_lanes`) is the one to try first if a packet can change lanes at a node. It keeps your paths, needs few lanes, allows for links that differ, and leaves alone what's already safe.
+- **One lane per route** (`assign_lanes`) is for packets that have to keep their lane from end to end. It keeps your paths too, but a large network can take many lanes. It's greedy, and ignores the lanes that routes came with, so it may refuse routes that were already safe.
+- **Rebuilding** (`UpDown`) is for when you have just one lane, or the others run out. It needs two-way links that connect the network. It replaces your paths and makes no attempt to spread the load, so the busiest link can get many times busier.
+
+These are the lanes and times measured for the shortest routes of all pairs of nodes. A network of 1,024 nodes has a million.
+
+| Network | One lane per route | A lane for each hop | The same, as a table |
+|-|-|-|-|
+| Irregular, 1,024 nodes | 19 lanes, 5 s | 5 lanes, 0.5 s | 5 lanes, 0.6 s |
+| Torus, 32 by 32 | 3 lanes, 0.3 s | 3 lanes, 0.7 s | 3 lanes, 0.4 s |
+| One-way ring of 64 | 32 lanes | 2 lanes | |
+
+With one lane too few, the assignment by hop runs out within the same time. Checking or rebuilding a million routes takes about 0.2 s. A route takes 16 bytes a hop, and `assign_table_lanes` never writes a table's routes out.
+
+Either kind of lane assignment can take quadratic time where waits form a very long chain. The two-hop routes round a ring of 100,000 nodes take under 0.1 s in order, up to 0.6 s shuffled, and 22 s if every other one comes first. Needing hundreds of lanes is slow too: a million hops of random walks on 16 nodes took 490 lanes and 24 s by hop. Lanes that aren't needed cost nothing.
 
 ## The calls
 Nodes, links, lanes and routes are numbered from 0. A `Link` goes one way, and a `Channel` is one lane of one link. A `Route` has a source, a destination and a list of channels, and may change lanes as it goes.
@@ -47,6 +69,9 @@ Nodes, links, lanes and routes are numbered from 0. A `Link` goes one way, and a
 | `network.check(routes)` | Returns `:safe` or `:circle(circle)`, which `network.describe` puts in words. Use the same network for both: `describe` looks links up by number, and calls one that's missing "an unknown link". | `BadRoute` |
 | `wait_graph(routes)` | Gives the graph of which channel waits on which. `blame(routes, waits)` finds the routes behind any of its edges. | |
 | `network.assign_lanes(routes, lane_count)` | Puts each route, in turn, in the lowest lane where it closes no circle. This may use more lanes than the best assignment would. | `OutOfLanes`, `RepeatedLink`, `BadRoute` |
+| `network.assign_hop_lanes(routes, counts)` | Gives each hop its own lane, by the rule below. `counts` is `:all(count)`, or `:per_link(list)` with a `LaneCount` for each link. A link whose count is 0 can't be used. | `BadLaneCounts`, `BadRoute`, `NoLaneForRoute`, in that order |
+| `network.assign_table_lanes(table, counts)` | Does the same for a forwarding table, and changes only its lanes. A node's entry for itself is kept. | `BadLaneCounts`, `BadEntry`, `NoLaneForEntry`, in that order |
+| `network.lanes_needed(routes)` | Gives a `LaneCount` for each link: its highest lane in use plus one, or 0 if it's idle. | `BadRoute` |
 | `UpDown(network, root)` | Orders the nodes under a root. `bans(first, second)` says whether a turn between two links is banned. | `UnknownNode`, `NotConnected` |
 | `up_down.routes()` | Builds a route for every pair of different nodes. `routes_to(destination)` builds just one destination's, which takes far less memory. | |
 | `up_down.forwarding_table()` | Builds a safe forwarding table for the same pairs. A node that can get there by only descending does so, even where climbing would be shorter. | |
@@ -55,11 +80,9 @@ Nodes, links, lanes and routes are numbered from 0. A `Link` goes one way, and a
 
 **Don't make a forwarding table from the first hops of `up_down.routes()`.** A packet would then switch to the route of each node that it passes, and can jam. Have each packet keep to its own route, or use `forwarding_table`.
 
-To cure a table of your own with lanes, give `assign_lanes` all the routes that `follow` made from it, and set each entry's lane to that of its route.
+`assign_hop_lanes` returns routes as they came if they're safe and every hop is in a lane that its link has. Otherwise it ignores their lanes, and places them in order, each from its last hop back to its first. The last hop takes lane 0. Each earlier hop tries the lane of the hop after it, then the higher lanes going up, then the lower ones going down, and takes the first that its link has in which its wait closes no circle. Running out means only that this rule found no lane. A route may take a link more than once.
 
-On the million routes of a 1,024-node network, checking or rebuilding takes about 0.2 s. Assigning lanes takes 0.5 s on a torus, and 5 s on an irregular network that needs 19 lanes. A route takes 16 bytes a hop.
-
-Assigning lanes can take quadratic time where waits form a very long chain. The two-hop routes round a ring of 100,000 nodes take 0.03 s in order, 0.5 s shuffled, and 22 s if every other one comes first.
+To cure a table of your own, use `assign_table_lanes`. Or give `assign_lanes` all the routes that `follow` made from it, and set each entry's lane to that of its route.
 
 ## What's proved
 Checking:
@@ -72,10 +95,19 @@ Making routes:
 - Given at least one node, `route` succeeds exactly when the nodes exist and a link leads from each to the next. It visits those nodes, in your lane, by the first link between each two. A node or link that it calls missing is one that you asked for, and is missing.
 - `follow` succeeds exactly when the packet of every entry arrives. Each route then takes the channels that the table gives. The entry that `BadEntry` names is one whose packet never arrives, and the fault is true of that packet.
 
-Assigning lanes:
+Assigning one lane per route:
 - The answer is safe. Each route keeps its position and its path, and is wholly in one of the lanes that you allowed.
 - Each route is in the lowest lane where it's safe beside the routes before it, and routes that follow the links are refused only if one of them has no such lane. So it succeeds if they'd be safe in a single lane and you allow one, and it never runs out if you allow a lane for each route.
 - The route that `RepeatedLink` names takes that link twice. The one that `OutOfLanes` names would be unsafe in every lane, given where the routes before it went. Placing those in another way might still have worked.
+
+Assigning a lane to each hop:
+- The answer is safe, and uses only lanes that each link has. Each route keeps its position and its path.
+- Routes that are already safe within your lanes come back unchanged. Otherwise each hop is in just the lane that the rule gives it.
+- It fails with `BadLaneCounts` exactly when the list has the wrong length, and gives both lengths. Otherwise it fails with `BadRoute` exactly when a route is broken, and names the first, and a flaw that it really has.
+- `NoLaneForRoute` names the first route that the rule can't place, and the link of a hop that has no lanes or would close a circle in each. It never runs out if every link has as many lanes as the longest route has hops.
+- `lanes_needed` gives each link its highest lane in use plus one, or 0, and refuses just what `validate` does. Assigning your routes again, with the counts that their answer needs, gives the same answer.
+- A table keeps its entries, their order and their links, and each node's entry for itself. Following it gives exactly what assigning the old table's routes gives, so it's safe and within your lanes. A table that already was comes back unchanged.
+- A table's counts are checked first, in the same way. It then fails with `BadEntry` exactly when some packet never arrives, and the fault is true of the entry that it names. `NoLaneForEntry` names the entry of the first route that the rule can't place, and the link.
 
 Rebuilding:
 - `UpDown` accepts any root in a network whose two-way links connect it. No path of two-way links joins the root to a node that `NotConnected` names.
@@ -84,7 +116,7 @@ Rebuilding:
 - A rebuilt route never climbs after it has descended, so it never moves toward the root once it has moved away. It's as short as the banned turns allow. Any routes of your own that avoid those turns are safe too.
 - The forwarding table has an entry in lane 0 for each pair of different nodes, and no others. Every packet that follows it arrives, makes no banned turn and can't jam, so `follow` accepts it and `check` says `:safe`.
 
-`route`, `follow`, `check`, `describe`, `assign_lanes`, `UpDown(…)`, `routes`, `routes_to` and `forwarding_table` always finish, given enough memory, and don't panic, apart from the caller's mistakes below.
+`route`, `follow`, `check`, `describe`, `assign_lanes`, `assign_hop_lanes`, `assign_table_lanes`, `lanes_needed`, `UpDown(…)`, `routes`, `routes_to` and `forwarding_table` always finish, given enough memory, and don't panic, apart from the caller's mistakes below.
 
 The proofs assume the standard library's own claims. They don't cover time or memory.
 
@@ -95,10 +127,11 @@ It's a caller's mistake, and panics, to give `route` no nodes, `routes_to` a nod
 - Which way a link climbs between two nodes that are equally far from the root. That it either climbs or descends is proved.
 - That a circle takes no needless detour.
 - That a table is safe once each entry has the lane that `assign_lanes` gave its route.
+- That where several entries are bad, `assign_table_lanes` names the same one as `follow`.
 - The order of the forwarding table's entries, and which of the allowed journeys it picks.
 - The text of `describe` and of each failure, and the order of the wait graph's edges.
-- That `check`, `assign_lanes`, `UpDown(…)` and `routes_to` take memory in proportion to the links and the routes, and that a large number for a node or a lane costs none.
+- That `check`, `assign_lanes`, `assign_hop_lanes`, `UpDown(…)` and `routes_to` take memory in proportion to the links and the routes, and `assign_table_lanes` to the links and the entries, and that a large number for a node, a lane or a lane count costs none.
 - That a million routes can be handled, which test/full_size.stet runs.
 - That a project which imports the package can run and prove the example above. test/import.sh does that.
 
-Checking, lane assignment and rebuilding are also compared with slow models. The last two are tried on random networks that have one-way links, doubled links and loops.
+Checking, both kinds of lane assignment and rebuilding are also compared with slow models. All but checking are tried on random networks that have one-way links, doubled links and loops.
