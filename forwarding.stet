@@ -6,7 +6,8 @@ part of gridlock
 // node.
 //
 // A table can't tell whether a packet has descended already, so a node that can get there by only
-// descending has to do so. Some journeys are therefore longer than those of `routes`.
+// descending has to do so. Some journeys are therefore longer than those of `routes`. Where several
+// links are equally good, the destination's number decides among them.
 pub fn UpDown.forwarding_table(self) -> Map<Entry, Channel> {
   claim never panics
   claim terminates
@@ -20,6 +21,7 @@ pub fn UpDown.forwarding_table(self) -> Map<Entry, Channel> {
     if @network.are_journeys(routes, result) { is_safe(routes) }
   }
 
+  exits = @network.exits()
   var table = Map<Entry, Channel>()
   for destination in 0..@network.node_count {
     invariant every entry: Entry {
@@ -29,7 +31,7 @@ pub fn UpDown.forwarding_table(self) -> Map<Entry, Channel> {
     invariant @keeps_to_turns(table) and every _, channel in table { channel.lane == 0 }
 
     spec before = table
-    next_links = @next_links_to(destination)
+    next_links = @next_links_to(destination, exits)
     for node, next_link in next_links {
       invariant every entry: Entry {
         table.get(entry)
@@ -65,7 +67,7 @@ pub proof fn forwarding_table_is_declared_safe(up_down: UpDown) {
 }
 
 // Returns the link on which each node sends a packet for this destination, which itself has none.
-fn UpDown.next_links_to(self, destination: Size) -> List<Size?> {
+fn UpDown.next_links_to(self, destination: Size, exits: [List<Size>]) -> List<Size?> {
   proved require destination < @network.node_count
   claim result.size == @network.node_count
   claim every node, found in result {
@@ -78,7 +80,10 @@ fn UpDown.next_links_to(self, destination: Size) -> List<Size?> {
   }
 
   descents = @descents_to(destination)
-  @add_climbs(descents, destination, :where_needed).map(way => way?.first)
+  ways = @add_climbs(descents, destination, :where_needed)
+  List.filled_by(exits.size, node => {
+    if node == destination { none } else { @choose(exits[node], destination, ways, descents) }
+  })
 }
 
 // The entry is for two different nodes of the network.

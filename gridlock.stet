@@ -13,6 +13,7 @@ part up_down
 part depth
 part rebuild
 part forwarding
+part sharing
 part lanes
 part lane_counts
 part channel_graph

@@ -2,6 +2,112 @@
 
 import gridlock { Link, Network, NotConnected, UpDown, two_way }
 import random
+import ./helpers { can_jam, ring }
+
+// Returns the node's link for each other node in turn, with node 0 as the root.
+fn links_from(node: Size, network: Network) -> List<Size> {
+  UpDown(network, 0).forwarding_table().filter_map((entry, channel) => {
+    if entry.node == node { channel.link } else { none }
+  })
+}
+
+test "parallel links take turns" {
+  network = Network(5, two_way([(0, 1), (0, 1), (1, 2), (1, 3), (1, 4)]))
+  expect links_from(0, network) == [2, 0, 2, 0]
+  expect links_from(1, network)[0] == 1
+}
+
+// Each of the leaves 2 to 5 reaches the even ones through one spine, and the odd through the other.
+fn expect_spines(network: Network, even: Size, odd: Size) {
+  for route in network.follow(UpDown(network, 0).forwarding_table()) {
+    if route.from < 2 or route.to < 2 { continue }
+    expect route
+      == network.route([route.from, if route.to % 2 == 0 { even } else { odd }, route.to])
+  }
+}
+
+test "two spines share the leaves" {
+  pairs: List<(Size, Size)> = [
+    (0, 1),
+    (2, 0),
+    (2, 1),
+    (3, 0),
+    (3, 1),
+    (4, 0),
+    (4, 1),
+    (5, 0),
+    (5, 1),
+  ]
+  network = Network(6, two_way(pairs))
+  expect_spines(network, even: 0, odd: 1)
+  expect links_from(2, network) == [2, 4, 4, 2, 4]
+  expect links_from(5, network) == [14, 16, 14, 16, 14]
+}
+
+test "choices are in order of link number, and not of the node that they lead to" {
+  pairs: List<(Size, Size)> = [
+    (0, 1),
+    (2, 1),
+    (2, 0),
+    (3, 1),
+    (3, 0),
+    (4, 1),
+    (4, 0),
+    (5, 1),
+    (5, 0),
+  ]
+  network = Network(6, two_way(pairs))
+  expect_spines(network, even: 1, odd: 0)
+  expect links_from(2, network) == [4, 2, 4, 2, 4]
+}
+
+test "both descents and climbs are shared" {
+  network = Network(5, two_way([(0, 1), (0, 2), (1, 2), (1, 3), (2, 3), (3, 4)]))
+  expect links_from(0, network) == [0, 2, 2, 0]
+  expect links_from(3, network)[0] == 7
+}
+
+test "a one-way link is a choice, and a loop isn't" {
+  singles = [Link { from: 0, to: 1 }, Link { from: 0, to: 0 }, Link { from: 0, to: 1 }]
+  expect links_from(0, Network(4, two_way([(0, 1), (1, 2), (2, 3)]) + singles)) == [6, 8, 0]
+}
+
+test "a ring of five has nothing to share" {
+  expect List.filled_by(5, node => links_from(node, ring(5)))
+    == [[0, 0, 9, 9], [1, 2, 2, 1], [3, 3, 4, 3], [6, 5, 5, 6], [8, 8, 8, 7]]
+}
+
+test "a node that can descend doesn't count a climb that's as short" {
+  network = Network(5, two_way([(0, 1), (0, 2), (0, 3), (0, 4), (1, 2), (2, 4)]))
+  expect links_from(1, network)[3] == 8
+}
+
+test "four spines carry 60 each of the journeys among 16 leaves, if the root is a leaf" {
+  network = Network(20, two_way(List.filled_by(64, i => (4 + i / 4, i % 4))))
+  for root in [4, 0] {
+    var loads = [0; 4]
+    for entry, channel in UpDown(network, root).forwarding_table() {
+      if entry.node >= 4 and entry.destination >= 4 { loads[network.links[channel.link].to] += 1 }
+    }
+
+    // If a spine is the root, the others are below the leaves, so no journey can pass through them.
+    expect loads == if root == 4 { [60, 60, 60, 60] } else { [240, 0, 0, 0] }
+  }
+}
+
+test "a packet isn't sent down to a node that has to climb, which would jam this ring" {
+  // For node 3, node 1 has the choices 1 and 4. Link 4 descends to node 2, which is below node 3.
+  network = Network(4, two_way([(0, 1), (2, 3), (1, 2), (3, 0)]))
+  expect links_from(1, network) == [1, 4, 1]
+  expect not can_jam(network.follow(UpDown(network, 0).forwarding_table()))
+}
+
+test "such a link still counts, and only an entry that lands on it picks again" {
+  // For nodes 3 to 6, node 1 has the choices 1, 3 and 6, of which link 6 descends to node 2.
+  square: List<(Size, Size)> = [(0, 1), (0, 1), (2, 3), (1, 2), (3, 0)]
+  network = Network(7, two_way(square + [(3, 4), (3, 5), (3, 6)]))
+  expect links_from(1, network)[2..] == [1, 3, 3, 1]
+}
 
 // A slow model of the journeys to one destination.
 type Journeys { hops: Map<Size, Int>, can_descend: Set<Size> }
@@ -37,6 +143,16 @@ fn choices_of(node: Size, journeys: Journeys, up_down: UpDown) -> List<Size> {
   choices
 }
 
+fn chosen_link(node: Size, destination: Size, journeys: Journeys, up_down: UpDown) -> Size {
+  var choices = choices_of(node, journeys, up_down)
+  allowed = choices.filter(link => {
+    up_down.climbs(link) or journeys.can_descend.has(up_down.network.links[link].to)
+  })
+
+  if not allowed.has(choices[destination % choices.size]) { choices = allowed }
+  choices[destination % choices.size]
+}
+
 fn expect_table_matches_model(up_down: UpDown) {
   models = List.filled_by(up_down.network.node_count, to => journeys_to(to, up_down))
   for route in up_down.network.follow(up_down.forwarding_table()) {
@@ -44,7 +160,7 @@ fn expect_table_matches_model(up_down: UpDown) {
     expect route.channels.size == journeys.hops[route.from]
     expect route.channels.all(channel => up_down.descends(channel.link))
       == journeys.can_descend.has(route.from)
-    expect choices_of(route.from, journeys, up_down).has(route.channels[0].link)
+    expect route.channels[0].link == chosen_link(route.from, route.to, journeys, up_down)
   }
 }
 
