@@ -69,6 +69,7 @@ pub proof fn forwarding_table_is_declared_safe(up_down: UpDown) {
 // Returns the link on which each node sends a packet for this destination, which itself has none.
 fn UpDown.next_links_to(self, destination: Size, exits: [List<Size>]) -> List<Size?> {
   proved require destination < @network.node_count
+  proved require @network.are_exits(exits, @network.links.size)
   claim result.size == @network.node_count
   claim every node, found in result {
     match found {
@@ -82,7 +83,11 @@ fn UpDown.next_links_to(self, destination: Size, exits: [List<Size>]) -> List<Si
   descents = @descents_to(destination)
   ways = @add_climbs(descents, destination, :where_needed)
   List.filled_by(exits.size, node => {
-    if node == destination { none } else { @choose(exits[node], destination, ways, descents) }
+    if node == destination {
+      none
+    } else {
+      @choose(Entry { node, destination }, exits[node], ways, descents)
+    }
   })
 }
 
