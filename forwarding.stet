@@ -14,6 +14,7 @@ pub fn UpDown.forwarding_table(self) -> Map<Entry, Channel> {
   claim every entry: Entry { result.has(entry) == @is_pair(entry) }
   claim every _, channel in result { channel.lane == 0 }
   claim @keeps_to_turns(result)
+  claim every entry, channel in result { @is_pair(entry) and @follows_rule(entry, channel.link) }
 
   // No packet is lost, and none can jam.
   claim every entry in result.keys() { @network.arrives(entry, result) }
@@ -29,6 +30,9 @@ pub fn UpDown.forwarding_table(self) -> Map<Entry, Channel> {
     }
 
     invariant @keeps_to_turns(table) and every _, channel in table { channel.lane == 0 }
+    invariant every entry, channel in table {
+      @is_pair(entry) and @follows_rule(entry, channel.link)
+    }
 
     spec before = table
     next_links = @next_links_to(destination, exits)
@@ -77,6 +81,12 @@ fn UpDown.next_links_to(self, destination: Size, exits: [List<Size>]) -> List<Si
       some(link) => node != destination
         and @leaves(node, link)
         and if result[@network.links[link].to] is some(next) { not @bans(link, next) }
+    }
+  }
+
+  claim every node, found in result {
+    if found is some(link) {
+      node != destination and @follows_rule(Entry { node, destination }, link)
     }
   }
 

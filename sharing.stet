@@ -19,7 +19,9 @@ fn Network.exits(self) -> List<List<Size>> {
 // Returns the link on which the entry's node, which has these exits, sends a packet.
 fn UpDown.choose(self, entry: Entry, exits: [Size], ways: [Way?], descents: [Way?]) -> Size {
   proved require @is_pair(entry) and @are_table_ways(entry.destination, ways, descents)
-  proved require @network.are_exits_of(entry.node, exits, @network.links.size)
+  proved require exits == @network.exits_of(entry.node, @network.links.size)
+  proved require ways == @ways_of(entry.destination) and descents == @descents_of(entry.destination)
+  claim @follows_rule(entry, result)
   claim @leaves(entry.node, result) and @is_choice(result, ways, descents)
   claim @can_go_on(result, descents)
 
@@ -27,6 +29,7 @@ fn UpDown.choose(self, entry: Entry, exits: [Size], ways: [Way?], descents: [Way
   prove exits.has(first) and @is_choice(first, ways, descents) and @can_go_on(first, descents)
 
   choices = exits.filter(link => @is_choice(link, ways, descents))
+  prove choices == @choices(entry)
   chosen = choices[entry.destination % choices.size]
   if @can_go_on(chosen, descents) { return chosen }
 
@@ -53,17 +56,74 @@ fn UpDown.can_go_on(self, link: Size, descents: [Way?]) -> Bool {
   @climbs(link) or descents[@network.links[link].to] is not none
 }
 
-spec fn Network.are_exits(self, exits: [List<Size>], count: Int) -> Bool {
-  exits.size == @node_count and every node, links in exits { @are_exits_of(node, links, count) }
+// The links that the entry picks from, in order of their numbers.
+pub spec fn UpDown.choices(self, entry: Entry) -> [Size] {
+  require @is_pair(entry)
+
+  Entry { node, destination } = entry
+  @network.exits_of(node, @network.links.size).filter(link => {
+    @network.links.get(link) is some(hop)
+      and @hops_left(hop.to, destination) == @hops_left(node, destination) - 1
+      and not (@can_descend(node, destination) and @climbs(link))
+  })
 }
 
-// These are just the links that start at the node, among the first `count`, in order.
-spec fn Network.are_exits_of(self, node: Int, exits: [Size], count: Int) -> Bool {
-  (every link in exits { link < count and @links.get(link)?.from == node })
-    and (every link in 0..count {
-      if @links.get(link)?.from == node { exits.has(link) }
-    })
-    and every i in 1..exits.size { exits[i - 1] < exits[i] }
+// The entry takes choice number (destination mod k). If that would descend to a node that has to
+// climb, it picks in the same way among the choices that wouldn't.
+pub spec fn UpDown.follows_rule(self, entry: Entry, link: Size) -> Bool {
+  require @is_pair(entry)
+
+  choices = @choices(entry)
+  allowed = choices.filter(choice => not @is_valley(choice, entry.destination))
+  if choices.size == 0 or allowed.size == 0 { return false }
+  chosen = choices[entry.destination % choices.size]
+  link
+    == if @is_valley(chosen, entry.destination) {
+      allowed[entry.destination % allowed.size]
+    } else {
+      chosen
+    }
+}
+
+// The link descends to a node from which a packet would have to climb.
+spec fn UpDown.is_valley(self, link: Size, destination: Size) -> Bool {
+  @network.links.get(link) is some(hop)
+    and @descends(link)
+    and not @can_descend(hop.to, destination)
+}
+
+// How many hops the search found for the node's journey.
+spec fn UpDown.hops_left(self, node: Size, destination: Size) -> Int {
+  if @ways_of(destination).get(node) is some(some(way)) { way.hop_count } else { 0 }
+}
+
+spec fn UpDown.can_descend(self, node: Size, destination: Size) -> Bool {
+  @descents_of(destination).get(node) is some(some(_))
+}
+
+spec fn UpDown.descents_of(self, destination: Size) -> [Way?] {
+  if destination < @network.node_count { @descents_to(destination) } else { [] }
+}
+
+spec fn UpDown.ways_of(self, destination: Size) -> [Way?] {
+  if destination >= @network.node_count { return [] }
+  @add_climbs(@descents_to(destination), destination, :where_needed)
+}
+
+spec fn Network.are_exits(self, exits: [List<Size>], count: Int) -> Bool {
+  exits.size == @node_count and every node, links in exits { links == @exits_of(node, count) }
+}
+
+// The links that start at the node, among the first `count`, in order.
+spec fn Network.exits_of(self, node: Int, count: Int) -> [Size] {
+  claim every link in result { link < count and @links.get(link)?.from == node }
+  claim every link in 0..count {
+    if @links.get(link)?.from == node { result.has(link) }
+  }
+
+  if count <= 0 { return [] }
+  earlier = @exits_of(node, count - 1)
+  if @links.get(count - 1)?.from == node { earlier + [Size(count - 1)] } else { earlier }
 }
 
 // Every node has a way, which is its shortest descent if it has one, and else its shortest climb.
