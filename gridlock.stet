@@ -19,6 +19,7 @@ part lane_counts
 part channel_graph
 part hop_lanes
 part table_lanes
+part proofs/sharing
 part proofs/lanes
 part proofs/channel_graph
 part proofs/hop_lanes
