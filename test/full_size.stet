@@ -1,4 +1,5 @@
-// Runs and times each job on the million routes of two networks of 1,024 nodes.
+// Runs and times each job on the million routes of two networks of 1,024 nodes, and rebuilds the
+// table of a third.
 
 import gridlock {
   Channel, Entry, LaneCount, Network, NoLaneForEntry, NoLaneForRoute, Route, UpDown, two_way,
@@ -133,7 +134,32 @@ fn run(name: Str, network: Network, lane_count: Size, hop_lane_count: LaneCount)
   run_hop_lanes(network, table, routes, hop_lane_count)
 }
 
+// Joins each of 992 leaves to each of 32 spines, which have to share the leaves' journeys evenly.
+fn run_spines() {
+  (spines, leaves) = (32, 992)
+  pairs = List<(Size, Size)>.filled_by(spines * leaves, i => (spines + i / spines, i % spines))
+  network = Network(spines + leaves, two_way(pairs))
+  Console.print("leaves and spines")
+  var start = Clock.monotonic()
+
+  table = UpDown(network, root: spines).forwarding_table()
+  lap(edit start, "rebuilt the table")
+
+  var loads = List.filled(spines, 0)
+  for entry, channel in table {
+    if entry.node >= spines and entry.destination >= spines {
+      loads[network.links[channel.link].to] += 1
+    }
+  }
+
+  if loads != List.filled(spines, leaves * (leaves - 1) / spines)
+      or network.check(network.follow(table)) is not :safe {
+    fail Wrong { job: "sharing" }
+  }
+}
+
 fn main() {
   run("torus", torus(32), 3, 3)
   run("irregular", irregular(1024), 19, 5)
+  run_spines()
 }
