@@ -30,9 +30,6 @@ pub fn UpDown.forwarding_table(self) -> Map<Entry, Channel> {
     }
 
     invariant @keeps_to_turns(table) and every _, channel in table { channel.lane == 0 }
-    invariant every entry, channel in table {
-      @is_pair(entry) and @follows_rule(entry, channel.link)
-    }
 
     spec before = table
     next_links = @next_links_to(destination, exits)

@@ -7,12 +7,7 @@ fn Network.exits(self) -> List<List<Size>> {
   claim @are_exits(result, @links.size)
 
   var exits = List.filled(@node_count, List<Size>())
-  for number, link in @links {
-    invariant @are_exits(exits, number)
-
-    exits[link.from].push(number)
-  }
-
+  for number, link in @links { exits[link.from].push(number) }
   exits
 }
 
@@ -25,11 +20,17 @@ fn UpDown.choose(self, entry: Entry, exits: [Size], ways: [Way?], descents: [Way
   claim @leaves(entry.node, result) and @is_choice(result, ways, descents)
   claim @can_go_on(result, descents)
 
+  // The link that the search found is always a choice, and a safe one, so neither list is empty.
   spec first = ways[entry.node]?.first else 0
   prove exits.has(first) and @is_choice(first, ways, descents) and @can_go_on(first, descents)
 
   choices = exits.filter(link => @is_choice(link, ways, descents))
-  prove choices == @choices(entry)
+
+  // The code and the rule agree on which links are choices, and on which of those are safe.
+  prove choices == @choices(entry) and every link in choices {
+    @can_go_on(link, descents) == not @is_valley(link, entry.destination)
+  }
+
   chosen = choices[entry.destination % choices.size]
   if @can_go_on(chosen, descents) { return chosen }
 
