@@ -27,4 +27,3 @@
 - Where several nodes are cut off, `NotConnected` names the first that no link leads to, or else the first of them.
 - A link from a node to itself neither climbs nor descends. It may only follow a climb, and only a descent may follow it. Rebuilt routes never take one.
 - Of two nodes that are equally far from the root, the higher is the one that a breadth-first search finds first, trying links in their order.
-- Rebuilt routes make no attempt to spread the load. The rebuilt table shares it among a node's choices, by the destination's number.

@@ -43,7 +43,7 @@ demo/main.stet is a longer example.
 ## Which cure to choose
 - **A lane for each hop** (`assign_hop_lanes` or `assign_table_lanes`) is the one to try first if a packet can change lanes at a node. It keeps your paths, needs few lanes, allows for links that differ, and leaves alone what's already safe.
 - **One lane per route** (`assign_lanes`) is for packets that have to keep their lane from end to end. It keeps your paths too, but a large network can take many lanes. It's greedy, and ignores the lanes that routes came with, so it may refuse routes that were already safe.
-- **Rebuilding** (`UpDown`) is for when you have just one lane, or the others run out. It needs two-way links that connect the network. It replaces your paths and makes no attempt to spread the load, so the busiest link can get many times busier.
+- **Rebuilding** (`UpDown`) is for when you have just one lane, or the others run out. It needs two-way links that connect the network. It replaces your paths, so the busiest link can get many times busier. The rebuilt table shares its traffic among equally good links, by the rule below, but the rebuilt routes don't.
 
 These are the lanes and times measured for the shortest routes of all pairs of nodes. A network of 1,024 nodes has a million.
 
@@ -84,6 +84,16 @@ Nodes, links, lanes and routes are numbered from 0. A `Link` goes one way, and a
 
 To cure a table of your own, use `assign_table_lanes`. Or give `assign_lanes` all the routes that `follow` made from it, and set each entry's lane to that of its route.
 
+## How the rebuilt table shares its traffic
+A node's **choices** for a destination are its links to any node whose own journey there is exactly one hop shorter. Each of several parallel links is a choice, and a one-way link counts like any other. A node that can get there by only descending does so, so its climbing links aren't choices. List the choices in order of link number, and count them from 0. If there are k, the entry takes choice number (destination mod k).
+
+There's one exception. A choice may descend to a node that would then have to climb, and such a turn can jam. An entry that lands on one leaves out all such choices, and picks in the same way among the rest.
+
+- **The root matters.** With 16 leaves that are each joined to 4 spines, and a leaf as the root, each spine carries 60 of the 240 journeys between leaves. With a spine as the root, it carries them all, since the other spines are below the leaves.
+- **So does the numbering.** The rule doesn't measure load. If a node's traffic is all for even destinations, the second of two choices stays idle.
+
+The time to build a table grows with the nodes times the links. For the million entries of 1,024 nodes, it's 0.1 s with 4,096 links, 0.4 s with 63,000, 0.7 s with 123,000, and 4 s with a link from every node to every other.
+
 ## What's proved
 Checking:
 - `check` says `:safe` exactly when no channels wait on each other in a circle. Then no packets can jam, even ones that hold several channels at once.
@@ -115,6 +125,7 @@ Rebuilding:
 - A link toward the root climbs, and one away from it descends, where distance is counted in two-way links. Apart from links that lead from a node to itself, only the turn from descending to climbing is banned.
 - A rebuilt route never climbs after it has descended, so it never moves toward the root once it has moved away. It's as short as the banned turns allow. Any routes of your own that avoid those turns are safe too.
 - The forwarding table has an entry in lane 0 for each pair of different nodes, and no others. Every packet that follows it arrives, makes no banned turn and can't jam, so `follow` accepts it and `check` says `:safe`.
+- Each entry takes just the choice that the rule for sharing gives it, with its exception, given the journeys that the search finds. A packet takes as many hops as it would by those journeys, with no sharing, and an entry that has one choice is the same as with no sharing.
 
 `route`, `follow`, `check`, `describe`, `assign_lanes`, `assign_hop_lanes`, `assign_table_lanes`, `lanes_needed`, `UpDown(…)`, `routes`, `routes_to` and `forwarding_table` always finish, given enough memory, and don't panic, apart from the caller's mistakes below.
 
@@ -128,7 +139,9 @@ It's a caller's mistake, and panics, to give `route` no nodes, `routes_to` a nod
 - That a circle takes no needless detour.
 - That a table is safe once each entry has the lane that `assign_lanes` gave its route.
 - That where several entries are bad, `assign_table_lanes` names the same one as `follow`.
-- The order of the forwarding table's entries, and which of the allowed journeys it picks.
+- The order of the forwarding table's entries.
+- That the search behind the table finds the right journeys: the shortest that only descends if there is one, and otherwise a climb to the neighbor whose own journey is shortest.
+- How evenly spines share the journeys between leaves.
 - The text of `describe` and of each failure, and the order of the wait graph's edges.
 - That `check`, `assign_lanes`, `assign_hop_lanes`, `UpDown(…)` and `routes_to` take memory in proportion to the links and the routes, and `assign_table_lanes` to the links and the entries, and that a large number for a node, a lane or a lane count costs none.
 - That a million routes can be handled, which test/full_size.stet runs.
