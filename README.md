@@ -102,34 +102,41 @@ Checking:
 - The wait graph has every wait that the routes make, and no others.
 
 Making routes:
-- Given at least one node, `route` succeeds exactly when the nodes exist and a link leads from each to the next. It visits those nodes, in your lane, by the first link between each two. A node or link that it calls missing is one that you asked for, and is missing.
-- `follow` succeeds exactly when the packet of every entry arrives. Each route then takes the channels that the table gives. The entry that `BadEntry` names is one whose packet never arrives, and the fault is true of that packet.
+- Given at least one node, `route` succeeds exactly when the nodes exist and a link leads from each to the next. It visits those nodes, in your lane, by the first link between each two. If it fails, it names a node or a link that you asked for and the network lacks.
+- `follow` succeeds exactly when the packet of every entry arrives. Each route then takes the channels that the table gives. `BadEntry` names an entry whose packet never arrives, and gives a true reason.
 
 Assigning one lane per route:
 - The answer is safe. Each route keeps its position and its path, and is wholly in one of the lanes that you allowed.
-- Each route is in the lowest lane where it's safe beside the routes before it, and routes that follow the links are refused only if one of them has no such lane. So it succeeds if they'd be safe in a single lane and you allow one, and it never runs out if you allow a lane for each route.
-- The route that `RepeatedLink` names takes that link twice. The one that `OutOfLanes` names would be unsafe in every lane, given where the routes before it went. Placing those in another way might still have worked.
+- Each route is in the lowest lane where it's safe beside the routes before it. Routes that follow the links are refused only if one of them has no such lane.
+- So one lane is enough if the routes would all be safe in it, and it never runs out if you allow a lane for each route.
+- The route that `RepeatedLink` names takes that link twice. The one that `OutOfLanes` names would be unsafe in every lane, given where the routes before it went.
 
 Assigning a lane to each hop:
 - The answer is safe, and uses only lanes that each link has. Each route keeps its position and its path.
 - Routes that are already safe within your lanes come back unchanged. Otherwise each hop is in just the lane that the rule gives it.
 - It fails with `BadLaneCounts` exactly when the list has the wrong length, and gives both lengths. Otherwise it fails with `BadRoute` exactly when a route is broken, and names the first, and a flaw that it really has.
-- `NoLaneForRoute` names the first route that the rule can't place, and the link of a hop that has no lanes or would close a circle in each. It never runs out if every link has as many lanes as the longest route has hops.
+- `NoLaneForRoute` names the first route that the rule can't place, and the link where it got stuck. That link has no lanes, or each would close a circle with the hops already placed.
+- The rule never runs out if every link has as many lanes as the longest route has hops.
 - `lanes_needed` gives each link its highest lane in use plus one, or 0, and refuses just what `validate` does. Assigning your routes again, with the counts that their answer needs, gives the same answer.
-- A table keeps its entries, their order and their links, and each node's entry for itself. Following it gives exactly what assigning the old table's routes gives, so it's safe and within your lanes. A table that already was comes back unchanged.
-- A table's counts are checked first, in the same way. It then fails with `BadEntry` exactly when some packet never arrives, and the fault is true of the entry that it names. `NoLaneForEntry` names the entry of the first route that the rule can't place, and the link.
+- `assign_table_lanes` changes only lanes, and keeps the entries' order. Packets that follow the new table take just the lanes that `assign_hop_lanes` would give the old table's routes, so they're safe and within your lanes.
+- A table that's already safe within your lanes comes back unchanged. So does a node's entry for itself, even if its link lacks that lane.
+- A table's counts are checked first, in the same way. It then fails with `BadEntry` exactly when some packet never arrives, and names such an entry, with a true reason. `NoLaneForEntry` names the entry of the first route that the rule can't place, and the link.
+
+When any of these assignments runs out, it's only proved that its own rule found no lane. Another way of placing the routes may still fit your lanes.
 
 Rebuilding:
 - `UpDown` accepts any root in a network whose two-way links connect it. No path of two-way links joins the root to a node that `NotConnected` names.
 - Its routes join every pair of different nodes along real links, and are safe. There's one for each pair, in lane 0, by destination and then by source.
-- A link toward the root climbs, and one away from it descends, where distance is counted in two-way links. Apart from links that lead from a node to itself, only the turn from descending to climbing is banned.
-- A rebuilt route never climbs after it has descended, so it never moves toward the root once it has moved away. It's as short as the banned turns allow. Any routes of your own that avoid those turns are safe too.
+- A link toward the root climbs, and one away from it descends, where distance is counted in two-way links.
+- The turn from descending to climbing is banned. No other turn is, except some onto or off a link from a node to itself.
+- A rebuilt route never climbs after it has descended, so it never moves toward the root once it has moved away. It's as short as the banned turns allow.
+- Routes of your own are safe too, if `bans` is false for every turn that they make.
 - The forwarding table has an entry in lane 0 for each pair of different nodes, and no others. Every packet that follows it arrives, makes no banned turn and can't jam, so `follow` accepts it and `check` says `:safe`.
-- Each entry takes just the choice that the rule for sharing gives it, with its exception, given the journeys that the search finds. A packet takes as many hops as it would by those journeys, with no sharing, and an entry that has one choice is the same as with no sharing.
+- Each entry takes the link that the rule for sharing gives it, including the exception. Sharing never changes how many hops a packet takes, or an entry that has one choice. These rules start from each node's journey without sharing, and finding those journeys is only tested.
 
 `route`, `follow`, `check`, `describe`, `assign_lanes`, `assign_hop_lanes`, `assign_table_lanes`, `lanes_needed`, `UpDown(…)`, `routes`, `routes_to` and `forwarding_table` always finish, given enough memory, and don't panic, apart from the caller's mistakes below.
 
-The proofs assume the standard library's own claims. They don't cover time or memory.
+The proofs assume the standard library's own claims. They don't cover time or memory. Assigning lanes can take minutes where nodes have dozens of links each, as REVIEWS.md shows.
 
 ## What's checked on every call
 It's a caller's mistake, and panics, to give `route` no nodes, `routes_to` a node that doesn't exist, or `climbs`, `descends` or `bans` a link that doesn't exist.
@@ -140,7 +147,7 @@ It's a caller's mistake, and panics, to give `route` no nodes, `routes_to` a nod
 - That a table is safe once each entry has the lane that `assign_lanes` gave its route.
 - That where several entries are bad, `assign_table_lanes` names the same one as `follow`.
 - The order of the forwarding table's entries.
-- That the search behind the table finds the right journeys: the shortest that only descends if there is one, and otherwise a climb to the neighbor whose own journey is shortest.
+- That each node's journey in the table, before sharing, is the right one: the shortest that only descends if there is one, and otherwise a climb to the neighbor whose own journey is shortest.
 - How evenly spines share the journeys between leaves.
 - The text of `describe` and of each failure, and the order of the wait graph's edges.
 - That `check`, `assign_lanes`, `assign_hop_lanes`, `UpDown(…)` and `routes_to` take memory in proportion to the links and the routes, and `assign_table_lanes` to the links and the entries, and that a large number for a node, a lane or a lane count costs none.
