@@ -108,7 +108,7 @@ pub fn tours(cart_count: Size) -> (Network, List<Route>) {
     var nodes = List<Size>.filled_by(50, i => 201 + 50 * cart + i) + [0]
     for i in 0..50 { links.push(Link { from: nodes[i], to: nodes[i + 1] }) }
     while nodes.size < 111 {
-      station = 1 + draws.below(200)
+      station = Size(1 + draws.below(200))
       if not nodes.has(station) { nodes.extend([station, 0]) }
     }
 
