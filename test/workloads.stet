@@ -24,6 +24,11 @@ pub fn grid(side: Size) -> Network {
 // Returns shortest routes between drawn nodes of a grid. Each step goes the way that has further
 // left to go, and in x if they tie.
 pub fn grid_routes(side: Size, count: Size) -> List<Route> {
+  steered_routes(side, count, (x, y) => x >= y)
+}
+
+// The same, but `goes_in_x` chooses each step, from how far there's left to go in x and in y.
+pub fn steered_routes(side: Size, count: Size, goes_in_x: fn(Int, Int) -> Bool) -> List<Route> {
   network = grid(side)
   var draws = Draws {}, routes = List<Route>()
   while routes.size < count {
@@ -31,7 +36,7 @@ pub fn grid_routes(side: Size, count: Size) -> List<Route> {
     destination = draws.below(side * side)
     while node != destination {
       (x, y) = (destination % side - node % side, destination / side - node / side)
-      node += if x.abs() >= y.abs() { x.sign() } else { y.sign() * side }
+      node += if goes_in_x(x.abs(), y.abs()) { x.sign() } else { y.sign() * side }
       nodes.push(node)
     }
 
