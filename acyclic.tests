@@ -32,3 +32,20 @@ test "it agrees with sorting the whole graph again for each path" (seed: u64) {
     expect accepted.all(((from, to)) => dag.order_of(from) < dag.order_of(to))
   }
 }
+
+// Each new node goes between the last one and node 1, which halves the gap that's left.
+test "any number of nodes can be squeezed in between two others" {
+  var dag = AcyclicGraph()
+  is_mirrored = each(false, true)
+  expect dag.try_add_path(if is_mirrored { [1, 2] } else { [2, 1] })
+  for node in 2..300 {
+    path: List<Size> = [node, node + 1, 1]
+    expect dag.try_add_path(if is_mirrored { path.reversed() } else { path })
+  }
+
+  for node in 2..300 {
+    expect (dag.order_of(node) < dag.order_of(node + 1)) != is_mirrored
+  }
+
+  expect not dag.try_add_path(if is_mirrored { [2, 300] } else { [300, 2] })
+}
