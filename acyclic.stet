@@ -1,6 +1,7 @@
 // A directed graph that refuses any path that would close a cycle.
 
 import ./edges { Edge, cycle_carries_over, edges_of, has_cycle, ranks_rule_out_cycle }
+import ./landmarks { Landmarks }
 import ./ordered { End, OrderedGraph }
 
 // Callers name nodes by any numbers. Inside, a node is its position in `graph`, so that a search
@@ -11,6 +12,7 @@ pub type AcyclicGraph {
   // Whether the graph has an edge between two names, or else has found that it would close a cycle
   // by itself. The graph only grows, so neither answer ever changes.
   is_accepted: Map<Edge, Bool> = Map(),
+  landmarks: Landmarks = Landmarks(),
   // The edges of all the paths that it has accepted, by name.
   pub readonly edges: ProofOnly<List<Edge>> = proof_only([]),
   // The name at each position.
@@ -40,6 +42,7 @@ pub fn AcyclicGraph.try_add_path(edit self, path: [Size]) -> Bool {
   spec before = @edges
   spec after = before + edges_of(path)
   missing = @missing_edges(path) else return false
+  if not missing.is_empty() and @landmarks.show_way_back(path, @positions) { return false }
   placed = @place_edges(missing)
   spec placed_before = @graph.edges
   outcome = @graph.try_add(placed)
@@ -66,8 +69,11 @@ pub fn AcyclicGraph.try_add_path(edit self, path: [Size]) -> Bool {
       proof ranks_rule_out_cycle(after, name => @rank(name))
       true
     }
-    :refused => false
-    :refused_alone(at) => {
+    :refused(meeting) => {
+      @landmarks.learn_from(meeting, @graph, @graph.orders.size + @is_accepted.size)
+      false
+    }
+    :refused_alone(at, meeting) => {
       proof more_are_placed(
         before,
         placed_before,
@@ -78,6 +84,7 @@ pub fn AcyclicGraph.try_add_path(edit self, path: [Size]) -> Bool {
       )
       proof cycle_has_names(before + [missing[at]], placed_before + [placed[at]], @names)
       @is_accepted[missing[at]] = false
+      @landmarks.learn_from(meeting, @graph, @graph.orders.size + @is_accepted.size)
       false
     }
   }

@@ -22,8 +22,8 @@ pub type Order = Int where -order_limit < it < order_limit
 pub type OrderedGraph {
   // Every edge leads to a node with a greater order. Other nodes may tie.
   pub readonly orders: List<Order> = [],
-  successors: List<List<Size>> = [],
-  predecessors: List<List<Size>> = [],
+  pub readonly successors: List<List<Size>> = [],
+  pub readonly predecessors: List<List<Size>> = [],
   // These are idle between calls, and are only kept for their memory.
   ahead: Search = Search { direction: :forward },
   behind: Search = Search { direction: :backward },
@@ -44,8 +44,11 @@ pub spec fn is_topological(orders: [Order], edges: [Edge]) -> Bool {
 
 pub type End = first | last
 
+// The searches found a cycle through this node, after finding `effort` nodes in all.
+pub data Meeting { node: Size, effort: Size }
+
 // With `refused_alone`, the edge at that position would close a cycle even without the others.
-pub type Outcome = added | refused | refused_alone(Size)
+pub type Outcome = added | refused(Meeting) | refused_alone(Size, Meeting)
 
 pub fn OrderedGraph.new() -> OrderedGraph {
   claim result.orders.size == 0 and result.edges.size == 0
@@ -72,13 +75,13 @@ pub fn OrderedGraph.try_add(edit self, edges: [Edge]) -> Outcome {
   claim @orders.size == old @orders.size
   claim @edges == if result is :added { old @edges + edges } else { old @edges }
   claim if result is not :added { has_cycle(old @edges + edges) }
-  claim if result is :refused_alone(at) { at < edges.size and has_cycle(@edges + [edges[at]]) }
+  claim if result is :refused_alone(at, _) { at < edges.size and has_cycle(@edges + [edges[at]]) }
 
   spec before = @edges
   for at, edge in edges {
     invariant @orders.size == old @orders.size and @edges == before + edges[..at]
 
-    if @make_room_for(edge) {
+    meeting = @make_room_for(edge) else {
       @attach(edge)
       continue
     }
@@ -91,7 +94,8 @@ pub fn OrderedGraph.try_add(edit self, edges: [Edge]) -> Outcome {
       @detach(edges[left])
     }
 
-    return if at == 0 or not @make_room_for(edge) { :refused_alone(at) } else { :refused }
+    is_alone = at == 0 or @make_room_for(edge) is not none
+    return if is_alone { :refused_alone(at, meeting) } else { :refused(meeting) }
   }
 
   :added
@@ -116,53 +120,59 @@ fn OrderedGraph.detach(edit self, edge: Edge) {
   @edges = proof_only(@edges[..@edges.size - 1])
 }
 
-// Reorders the nodes so that the edge leads forward, or returns false if it would close a cycle.
-fn OrderedGraph.make_room_for(edit self, edge: Edge) -> Bool {
+// Reorders the nodes so that the edge leads forward, and returns none. If the edge would close a
+// cycle, it returns where the searches met.
+fn OrderedGraph.make_room_for(edit self, edge: Edge) -> Meeting? {
   proved require edge.from < @orders.size and edge.to < @orders.size
   claim @orders.size == old @orders.size and @edges == old @edges
-  claim if result { @orders[edge.from] < @orders[edge.to] } else { has_cycle(@edges + [edge]) }
+  claim if result is none {
+    @orders[edge.from] < @orders[edge.to]
+  } else {
+    has_cycle(@edges + [edge])
+  }
 
-  if @orders[edge.from] < @orders[edge.to] { return true }
-  if edge.from == edge.to { return false }
+  if @orders[edge.from] < @orders[edge.to] { return none }
+  if edge.from == edge.to { return Meeting { node: edge.to, effort: 0 } }
 
   @ahead.find(edge.to, @orders)
   @behind.find(edge.from, @orders)
-  have_met = search_both_ways(edit @ahead, edit @behind, @successors, @predecessors, @orders)
-  if not have_met { move_apart(edge, @ahead, @behind, edit @orders) }
+  met_at = search_both_ways(edit @ahead, edit @behind, @successors, @predecessors, @orders)
+  if met_at is none { move_apart(edge, @ahead, @behind, edit @orders) }
+  effort = @ahead.found_count() + @behind.found_count()
   @ahead.reset()
   @behind.reset()
-  not have_met
+  met_at.map(node => Meeting { node, effort })
 }
 
-// The searches take turns. It returns true if they meet, and false once there's room between their
-// frontiers for all the nodes that they have visited.
+// The searches take turns. It returns the node where they meet, or none once there's room between
+// their frontiers for all the nodes that they have visited.
 fn search_both_ways(
   edit ahead: Search,
   edit behind: Search,
   successors: [List<Size>],
   predecessors: [List<Size>],
   orders: [Order],
-) -> Bool {
+) -> Size? {
   while not (ahead.waiting.is_empty() and behind.waiting.is_empty()) {
     // The more nodes have to move, the wider their gaps have to be. So a crowded stretch of the
     // order is spread out well, and doesn't need it again soon.
     if ahead.frontier() + behind.frontier() > 0
         and widest_gap(ahead, behind) > ahead.visited.size + behind.visited.size {
-      return false
+      return none
     }
 
     is_turn_ahead = behind.waiting.is_empty()
       or (ahead.visited.size <= behind.visited.size and not ahead.waiting.is_empty())
-    have_met = if is_turn_ahead {
+    met_at = if is_turn_ahead {
       ahead.visit_next(successors, orders, behind.is_found)
     } else {
       behind.visit_next(predecessors, orders, ahead.is_found)
     }
 
-    if have_met { return true }
+    if met_at is not none { return met_at }
   }
 
-  false
+  none
 }
 
 // The gap that the visited nodes would have if they were spread evenly between the frontiers.

@@ -28,26 +28,28 @@ fn Search.find(edit self, node: Size, orders: [Order]) {
   @waiting.push(Stop { height: @direction.height(orders[node]), node }, is_lower)
 }
 
+fn Search.found_count(self) -> Int { @visited.size + @waiting.size }
+
 // The search has visited every node below this height that it can reach.
 fn Search.frontier(self) -> Int { @waiting.peek()?.height else order_limit }
 
-// Finds the neighbors of the lowest node that's waiting. It stops and returns true if the other
-// search has found one of them.
+// Finds the neighbors of the lowest node that's waiting. If the other search has found one of them,
+// it stops and returns that one.
 fn Search.visit_next(
   edit self,
   neighbors: [List<Size>],
   orders: [Order],
   is_found_by_other: [Bool],
-) -> Bool {
+) -> Size? {
   stop = @waiting.pop(is_lower) else panic("a node is waiting")
   @visited.push(stop.node)
   for next in neighbors[stop.node] {
     if @is_found[next] { continue }
-    if is_found_by_other[next] { return true }
+    if is_found_by_other[next] { return next }
     @find(next, orders)
   }
 
-  false
+  none
 }
 
 // Raises the visited nodes above this height, keeping their order. None is ever lowered, since the
