@@ -1,8 +1,9 @@
-// Assigning lanes has to take seconds for a million hops or entries.
+// Assigning lanes has to take seconds for a million hops or entries, and little memory however many
+// lanes it needs.
 
 import tasks
 import ./workloads {
-  Tally, grid, grid_routes, spread_table, switch_square, tally, tally_hops, tally_routes,
+  Tally, grid, grid_routes, spread_table, switch_square, tally, tally_hops, tally_routes, tours,
 }
 
 data Wrong { job: Text }
@@ -34,7 +35,19 @@ fn run_switches() {
   })
 }
 
+fn run_tours() {
+  (network, routes) = tours(2000)
+  start = Clock.monotonic()
+  found = tasks.isolated(limits: tasks.Limits { memory: 100 << 20 }, () => {
+    tally_routes(network.assign_lanes(routes, 100_000))
+  })
+
+  Console.print("{(Clock.monotonic() - start).ms()} ms, {found.lanes} lanes: tours, by route")
+  if found != Tally { lanes: 671, sum: 639_396 } { fail Wrong { job: "tours" } }
+}
+
 fn main() {
   run_grid()
   run_switches()
+  run_tours()
 }

@@ -3,6 +3,7 @@
 import gridlock { Channel, Entry, Link, Network, NotConnected, Route, UpDown, two_way }
 import random
 import tasks
+import ../test/workloads { tours }
 
 test "the routes to one node of a hub and ring take little memory" {
   spokes = List<(Size, Size)>.filled_by(4000, i => (0, i + 1))
@@ -70,6 +71,17 @@ test "a table of long journeys takes memory in proportion to its entries" {
   expect moved.size == table.size and moved != table
   expect within_memory(2 * size + table.size, () => network.assign_table_lanes(moved, :all(2)))
     == moved
+}
+
+fn size_of(network: Network, routes: [Route]) -> Size {
+  network.node_count + network.links.size + routes.sum(route => 1 + route.channels.size)
+}
+
+test "500 tours take no more memory for needing 188 lanes" {
+  set_time_limit(120s)
+  (network, routes) = tours(500)
+  placed = within_memory(size_of(network, routes), () => network.assign_lanes(routes, 100_000))
+  expect network.lanes_needed(placed).max() == 188
 }
 
 // One pair of links can't connect this many nodes.
