@@ -24,9 +24,17 @@ pub type AcyclicGraph {
   claim every edge, is_accepted in @is_accepted {
     if is_accepted { @edges.has(edge) } else { has_cycle(@edges + [edge]) }
   }
+  claim every pub method {
+    if (old self).is_lean() { @is_lean() }
+  }
+
+// What it keeps is in proportion to the paths that it has accepted, however many it has refused.
+spec fn AcyclicGraph.is_lean(self) -> Bool {
+  @graph.orders.size <= 2 * @edges.size and @is_accepted.size <= 2 * @edges.size
+}
 
 pub fn AcyclicGraph.new() -> AcyclicGraph {
-  claim result.edges.size == 0
+  claim result.edges.size == 0 and result.is_lean()
 
   AcyclicGraph {}
 }

@@ -4,6 +4,7 @@ import gridlock { Channel, Entry, Link, Network, NotConnected, Route, UpDown, tw
 import random
 import tasks
 import ../test/workloads { tours }
+import ./helpers { complete }
 
 test "the routes to one node of a hub and ring take little memory" {
   spokes = List<(Size, Size)>.filled_by(4000, i => (0, i + 1))
@@ -82,6 +83,87 @@ test "500 tours take no more memory for needing 188 lanes" {
   (network, routes) = tours(500)
   placed = within_memory(size_of(network, routes), () => network.assign_lanes(routes, 100_000))
   expect network.lanes_needed(placed).max() == 188
+}
+
+// Each lap of a ring starts at another node, so it needs a lane of its own. They all come in by the
+// same two links. Then come routes that every lane refuses: shortcuts across the ring, and long
+// detours that take those two links in the other order.
+fn laps_and_detours(edit rng: random.Rng) -> (Network, List<Route>) {
+  ring_size = 40 + rng.below(40)
+  way_in = List<Size>.filled_by(3, i => ring_size + i)
+  var node_count: Size = ring_size + 3
+  var paths = List.filled_by(ring_size, start => {
+    way_in + List<Size>.filled_by(ring_size + 1, hop => (start + hop) % ring_size)
+  })
+
+  for _ in 0..rng.below(1000) {
+    (from, to) = (rng.below(ring_size), rng.below(ring_size))
+    if from != to {
+      paths.push([from, (from + 1) % ring_size, to, (to + 1) % ring_size])
+    }
+  }
+
+  for _ in 0..1 + rng.below(3) {
+    detour = List<Size>.filled_by(rng.below(4000), i => node_count + i)
+    paths.push(way_in[1..] + detour + way_in[..2])
+    node_count += detour.size
+  }
+
+  var links = Set<Link>()
+  for nodes in paths {
+    for i in 1..nodes.size { links.add(Link { from: nodes[i - 1], to: nodes[i] }) }
+  }
+
+  network = Network(node_count, links.keys())
+  (network, paths.map(nodes => network.route(nodes)))
+}
+
+test "memory doesn't grow with the lanes, whatever they refuse" (seed: u64) {
+  set_time_limit(120s)
+  var rng = random.new(seed)
+  (network, routes) = laps_and_detours(edit rng)
+  size = size_of(network, routes)
+  by_route = within_memory(size, () => network.assign_lanes(routes, 100_000))
+  expect network.lanes_needed(by_route).any(count => count > 40)
+  expect within_memory(size, () => network.assign_hop_lanes(routes, :all(100_000))).size
+    == routes.size
+}
+
+// A packet for each destination wanders through all the other nodes of a small network first.
+test "nor does it grow with the lanes that hops or entries climb through" (seed: u64) {
+  var rng = random.new(seed), table = Map<Entry, Channel>()
+  (core, destinations) = (20 + rng.below(20), 200 + rng.below(200))
+  var links = List.filled_by(core * core, i => Link { from: i / core, to: i % core })
+  var nodes = List<Size>.filled_by(core, node => node), routes = List<Route>()
+  for destination in core..core + destinations {
+    rng.shuffle(edit nodes)
+    links.push(Link { from: nodes[core - 1], to: destination })
+    channels = List.filled_by(core, i => Channel {
+      link: if i + 1 < core { nodes[i] * core + nodes[i + 1] } else { links.size - 1 },
+    })
+
+    for i, channel in channels { table[Entry { node: nodes[i], destination }] = channel }
+    routes.push(Route { from: nodes[0], to: destination, channels })
+  }
+
+  // Nearly every hop here makes both a new channel and a new wait, so it counts twice.
+  network = Network(core + destinations, links)
+  size = 2 * size_of(network, routes)
+  by_hop = within_memory(size, () => network.assign_hop_lanes(routes, :all(100_000)))
+  moved = within_memory(size, () => network.assign_table_lanes(table, :all(100_000)))
+  expect moved.values() == by_hop.flat_map(route => route.channels)
+  expect moved.any((_, channel) => channel.lane >= 4)
+}
+
+test "nor with the hundreds of lanes that long walks on few links need" (seed: u64) {
+  var rng = random.new(seed)
+  routes = List.filled_by(1 + rng.below(10), _ => {
+    complete().route(List.filled_by(1000, _ => rng.below(4)))
+  })
+
+  size = 2 * size_of(complete(), routes)
+  placed = within_memory(size, () => complete().assign_hop_lanes(routes, :all(100_000)))
+  expect complete().lanes_needed(placed).any(count => count > 100)
 }
 
 // One pair of links can't connect this many nodes.
