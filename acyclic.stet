@@ -9,14 +9,16 @@ import ./ordered { End, OrderedGraph }
 pub type AcyclicGraph {
   graph: OrderedGraph = OrderedGraph(),
   positions: Map<Size, Size> = Map(),
+  // The name at each position.
+  names: List<Size> = [],
   // Whether the graph has an edge between two names, or else has found that it would close a cycle
   // by itself. The graph only grows, so neither answer ever changes.
   is_accepted: Map<Edge, Bool> = Map(),
+  // How many more refusals the cache may hold. Each edge of an accepted path pays for one.
+  allowance: Size = 0,
   landmarks: Landmarks = Landmarks(),
   // The edges of all the paths that it has accepted, by name.
   pub readonly edges: ProofOnly<List<Edge>> = proof_only([]),
-  // The name at each position.
-  names: ProofOnly<List<Size>> = proof_only([]),
 }
   claim @names.size == @graph.orders.size and are_positions(@positions, @names)
   claim are_placed(@edges, @graph.edges, @names)
@@ -30,7 +32,7 @@ pub type AcyclicGraph {
 
 // What it keeps is in proportion to the paths that it has accepted, however many it has refused.
 spec fn AcyclicGraph.is_lean(self) -> Bool {
-  @graph.orders.size <= 2 * @edges.size and @is_accepted.size <= 2 * @edges.size
+  @graph.orders.size <= 2 * @edges.size and @is_accepted.size + @allowance <= 2 * @edges.size
 }
 
 pub fn AcyclicGraph.new() -> AcyclicGraph {
@@ -51,51 +53,43 @@ pub fn AcyclicGraph.try_add_path(edit self, path: [Size]) -> Bool {
   spec after = before + edges_of(path)
   missing = @missing_edges(path) else return false
   if not missing.is_empty() and @landmarks.show_way_back(path, @positions) { return false }
+  node_count = @names.size
   placed = @place_edges(missing)
   spec placed_before = @graph.edges
   outcome = @graph.try_add(placed)
   proof more_are_placed(before, placed_before, missing, placed, after, @names)
   proof cycle_has_names(after, placed_before + placed, @names)
-  match outcome {
-    :added => {
-      prove every edge, is_accepted in @is_accepted {
-        is_accepted or has_cycle(after + [edge])
-      } by {
-        cycle_carries_over(before + [edge], after + [edge], name => name)
-      }
-
-      for edge in missing {
-        invariant every known, is_accepted in @is_accepted {
-          if is_accepted { after.has(known) } else { has_cycle(after + [known]) }
-        }
-
-        @is_accepted[edge] = true
-      }
-
-      @edges = proof_only(after)
-      proof ranks_rise(self)
-      proof ranks_rule_out_cycle(after, name => @rank(name))
-      true
-    }
-    :refused(meeting) => {
-      @landmarks.learn_from(meeting, @graph, @graph.orders.size + @is_accepted.size)
-      false
-    }
-    :refused_alone(at, meeting) => {
-      proof more_are_placed(
-        before,
-        placed_before,
-        [missing[at]],
-        [placed[at]],
-        before + [missing[at]],
-        @names,
-      )
-      proof cycle_has_names(before + [missing[at]], placed_before + [placed[at]], @names)
+  if outcome is :refused(refusal) {
+    if refusal.alone_at is some(at) and @allowance > 0 {
+      spec alone = before + [missing[at]]
+      proof more_are_placed(before, placed_before, [missing[at]], [placed[at]], alone, @names)
+      proof cycle_has_names(alone, placed_before + [placed[at]], @names)
       @is_accepted[missing[at]] = false
-      @landmarks.learn_from(meeting, @graph, @graph.orders.size + @is_accepted.size)
-      false
+      @allowance -= 1
     }
+
+    @forget_nodes_from(node_count)
+    @landmarks.learn_from(refusal.meeting, @graph, node_count + @is_accepted.size)
+    return false
   }
+
+  prove every edge, is_accepted in @is_accepted { is_accepted or has_cycle(after + [edge]) } by {
+    cycle_carries_over(before + [edge], after + [edge], name => name)
+  }
+
+  for edge in missing {
+    invariant every known, is_accepted in @is_accepted {
+      if is_accepted { after.has(known) } else { has_cycle(after + [known]) }
+    }
+
+    @is_accepted[edge] = true
+  }
+
+  @allowance = min(@allowance + max(path.size - 1, 0), Size.max_items())
+  @edges = proof_only(after)
+  proof ranks_rise(self)
+  proof ranks_rule_out_cycle(after, name => @rank(name))
+  true
 }
 
 // Returns the path's edges that the graph lacks, or none if one is known to close a cycle.
@@ -147,10 +141,25 @@ fn AcyclicGraph.find_or_add(edit self, name: Size, end: End) -> Size {
   position = @positions.get_or_insert(name, @graph.orders.size)
   if position == @graph.orders.size {
     @graph.add_node(end)
-    @names = proof_only(@names + [name])
+    @names.push(name)
   }
 
   position
+}
+
+// Removes the nodes that a refused path added. Otherwise each lane would keep every link that it
+// had been offered.
+fn AcyclicGraph.forget_nodes_from(edit self, count: Size) {
+  // Spare room only matters if the path was longer than the graph, and then it's cheap to return.
+  is_mostly_spare = @names.size > 2 * count
+  for name in @names[count..] { @positions.swap_remove(name) }
+  @names.truncate(count)
+  @graph.truncate(count)
+  if is_mostly_spare {
+    @positions.shrink_to_fit()
+    @names.shrink_to_fit()
+    @graph.shrink_to_fit()
+  }
 }
 
 // Where the node comes in the order, if it has an edge.

@@ -47,8 +47,10 @@ pub type End = first | last
 // The searches found a cycle through this node, after finding `effort` nodes in all.
 pub data Meeting { node: Size, effort: Size }
 
-// With `refused_alone`, the edge at that position would close a cycle even without the others.
-pub type Outcome = added | refused(Meeting) | refused_alone(Size, Meeting)
+// The edge at position `alone_at`, if there is one, would close a cycle even without the others.
+pub data Refusal { meeting: Meeting, alone_at: Size? }
+
+pub type Outcome = added | refused(Refusal)
 
 pub fn OrderedGraph.new() -> OrderedGraph {
   claim result.orders.size == 0 and result.edges.size == 0
@@ -67,6 +69,29 @@ pub fn OrderedGraph.add_node(edit self, end: End) {
   @behind.is_found.push(false)
 }
 
+// Keeps just the first `count` nodes.
+pub fn OrderedGraph.truncate(edit self, count: Size) {
+  proved require count <= @orders.size
+    and every edge in @edges { edge.from < count and edge.to < count }
+  claim @orders.size == count and @edges == old @edges
+
+  @orders.truncate(count)
+  @successors.truncate(count)
+  @predecessors.truncate(count)
+  @ahead.is_found.truncate(count)
+  @behind.is_found.truncate(count)
+}
+
+pub fn OrderedGraph.shrink_to_fit(edit self) {
+  claim @orders == old @orders and @edges == old @edges
+
+  @orders.shrink_to_fit()
+  @successors.shrink_to_fit()
+  @predecessors.shrink_to_fit()
+  @ahead = Search { direction: :forward, is_found: List.filled(@orders.size, false) }
+  @behind = Search { direction: :backward, is_found: List.filled(@orders.size, false) }
+}
+
 // Adds all the edges, or none of them if they would close a cycle.
 pub fn OrderedGraph.try_add(edit self, edges: [Edge]) -> Outcome {
   proved require every edge in edges { edge.from < @orders.size and edge.to < @orders.size }
@@ -75,7 +100,9 @@ pub fn OrderedGraph.try_add(edit self, edges: [Edge]) -> Outcome {
   claim @orders.size == old @orders.size
   claim @edges == if result is :added { old @edges + edges } else { old @edges }
   claim if result is not :added { has_cycle(old @edges + edges) }
-  claim if result is :refused_alone(at, _) { at < edges.size and has_cycle(@edges + [edges[at]]) }
+  claim if result is :refused(refusal) and refusal.alone_at is some(at) {
+    at < edges.size and has_cycle(@edges + [edges[at]])
+  }
 
   spec before = @edges
   for at, edge in edges {
@@ -95,7 +122,7 @@ pub fn OrderedGraph.try_add(edit self, edges: [Edge]) -> Outcome {
     }
 
     is_alone = at == 0 or @make_room_for(edge) is not none
-    return if is_alone { :refused_alone(at, meeting) } else { :refused(meeting) }
+    return :refused(Refusal { meeting, alone_at: if is_alone { at } else { none } })
   }
 
   :added

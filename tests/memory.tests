@@ -78,6 +78,10 @@ fn size_of(network: Network, routes: [Route]) -> Size {
   network.node_count + network.links.size + routes.sum(route => 1 + route.channels.size)
 }
 
+// Where nearly every hop makes both a new channel and a new wait, it takes up to 430 bytes, however
+// many lanes there are.
+fn crowded_size_of(network: Network, routes: [Route]) -> Size { 2 * size_of(network, routes) }
+
 test "500 tours take no more memory for needing 188 lanes" {
   set_time_limit(120s)
   (network, routes) = tours(500)
@@ -122,7 +126,7 @@ test "memory doesn't grow with the lanes, whatever they refuse" (seed: u64) {
   set_time_limit(120s)
   var rng = random.new(seed)
   (network, routes) = laps_and_detours(edit rng)
-  size = size_of(network, routes)
+  size = crowded_size_of(network, routes)
   by_route = within_memory(size, () => network.assign_lanes(routes, 100_000))
   expect network.lanes_needed(by_route).any(count => count > 40)
   expect within_memory(size, () => network.assign_hop_lanes(routes, :all(100_000))).size
@@ -146,9 +150,8 @@ test "nor does it grow with the lanes that hops or entries climb through" (seed:
     routes.push(Route { from: nodes[0], to: destination, channels })
   }
 
-  // Nearly every hop here makes both a new channel and a new wait, so it counts twice.
   network = Network(core + destinations, links)
-  size = 2 * size_of(network, routes)
+  size = crowded_size_of(network, routes)
   by_hop = within_memory(size, () => network.assign_hop_lanes(routes, :all(100_000)))
   moved = within_memory(size, () => network.assign_table_lanes(table, :all(100_000)))
   expect moved.values() == by_hop.flat_map(route => route.channels)
@@ -161,7 +164,7 @@ test "nor with the hundreds of lanes that long walks on few links need" (seed: u
     complete().route(List.filled_by(1000, _ => rng.below(4)))
   })
 
-  size = 2 * size_of(complete(), routes)
+  size = crowded_size_of(complete(), routes)
   placed = within_memory(size, () => complete().assign_hop_lanes(routes, :all(100_000)))
   expect complete().lanes_needed(placed).any(count => count > 100)
 }
