@@ -1,11 +1,14 @@
 // A directed graph that refuses any path that would close a cycle.
 
-import ./edges { Edge, cycle_carries_over, edges_of, has_cycle, ranks_rule_out_cycle }
-import ./landmarks { Landmarks }
+import ./edges {
+  Edge, are_small, cycle_carries_over, edges_of, has_cycle, ranks_rule_out_cycle,
+  reach_carries_over, reaches, reaches_along, reaches_through, way_back_closes_cycle,
+}
+import ./landmarks { Landmarks, has_way_back, landmarks_stay_true }
 import ./ordered { End, OrderedGraph }
 
-// Callers name nodes by any numbers. Inside, a node is its position in `graph`, so that a search
-// needs no hashing.
+// Callers name nodes by any numbers that could be positions in a list. Inside, a node is its
+// position in `graph`, so that a search needs no hashing.
 pub type AcyclicGraph {
   graph: OrderedGraph = OrderedGraph(),
   positions: Map<Size, Size> = Map(),
@@ -22,6 +25,7 @@ pub type AcyclicGraph {
 }
   claim @names.size == @graph.orders.size and are_positions(@positions, @names)
   claim are_placed(@edges, @graph.edges, @names)
+  claim are_names(@names) and @landmarks.are_true_of(@graph.edges)
   // The cache is never wrong.
   claim every edge, is_accepted in @is_accepted {
     if is_accepted { @edges.has(edge) } else { has_cycle(@edges + [edge]) }
@@ -44,6 +48,7 @@ pub fn AcyclicGraph.new() -> AcyclicGraph {
 // Adds an edge from each node of the path to the next. If that would close a cycle, it adds none of
 // them, and returns false.
 pub fn AcyclicGraph.try_add_path(edit self, path: [Size]) -> Bool {
+  proved require are_names(path)
   claim never panics
   claim terminates
   claim result == not has_cycle(old @edges + edges_of(path))
@@ -52,7 +57,11 @@ pub fn AcyclicGraph.try_add_path(edit self, path: [Size]) -> Bool {
   spec before = @edges
   spec after = before + edges_of(path)
   missing = @missing_edges(path) else return false
-  if not missing.is_empty() and @landmarks.show_way_back(path, @positions) { return false }
+  if not missing.is_empty() and @landmarks.show_way_back(path, @positions, @graph.edges) {
+    proof way_back_is_cycle(self, path)
+    return false
+  }
+
   node_count = @names.size
   placed = @place_edges(missing)
   spec placed_before = @graph.edges
@@ -77,7 +86,8 @@ pub fn AcyclicGraph.try_add_path(edit self, path: [Size]) -> Bool {
     cycle_carries_over(before + [edge], after + [edge], name => name)
   }
 
-  for edge in missing {
+  for done, edge in missing {
+    invariant @is_accepted.size <= old @is_accepted.size + done
     invariant every known, is_accepted in @is_accepted {
       if is_accepted { after.has(known) } else { has_cycle(after + [known]) }
     }
@@ -87,6 +97,7 @@ pub fn AcyclicGraph.try_add_path(edit self, path: [Size]) -> Bool {
 
   @allowance = min(@allowance + max(path.size - 1, 0), Size.max_items())
   @edges = proof_only(after)
+  proof landmarks_stay_true(@landmarks, placed_before, placed)
   proof ranks_rise(self)
   proof ranks_rule_out_cycle(after, name => @rank(name))
   true
@@ -94,8 +105,11 @@ pub fn AcyclicGraph.try_add_path(edit self, path: [Size]) -> Bool {
 
 // Returns the path's edges that the graph lacks, or none if one is known to close a cycle.
 fn AcyclicGraph.missing_edges(self, path: [Size]) -> List<Edge>? {
+  proved require are_names(path)
   claim match result {
     some(missing) => have_same_edges(@edges + missing, @edges + edges_of(path))
+      and missing.size <= edges_of(path).size
+      and are_small(missing)
     none => has_cycle(@edges + edges_of(path))
   }
 
@@ -119,12 +133,14 @@ fn AcyclicGraph.missing_edges(self, path: [Size]) -> List<Edge>? {
 
 // Returns the same edges between positions. A new node goes at the end that suits its edge.
 fn AcyclicGraph.place_edges(edit self, edges: [Edge]) -> List<Edge> {
-  claim @edges == old @edges
+  proved require are_small(edges)
+  claim @has_only_more_nodes(old self) and @names.size <= old @names.size + 2 * edges.size
   claim result.size == edges.size and every i, edge in edges { is_placed(edge, result[i], @names) }
 
   var placed = List<Edge>()
   for at, edge in edges {
-    invariant @edges == old @edges and placed.size == at
+    invariant @has_only_more_nodes(old self) and placed.size == at
+    invariant @names.size <= old @names.size + 2 * at
 
     from = @find_or_add(edge.from, :first)
     to = @find_or_add(edge.to, :last)
@@ -135,7 +151,8 @@ fn AcyclicGraph.place_edges(edit self, edges: [Edge]) -> List<Edge> {
 }
 
 fn AcyclicGraph.find_or_add(edit self, name: Size, end: End) -> Size {
-  claim @edges == old @edges and (old @names).is_prefix_of(@names)
+  proved require name < 1 << 48
+  claim @has_only_more_nodes(old self) and @names.size <= old @names.size + 1
   claim @names.get(result) == name
 
   position = @positions.get_or_insert(name, @graph.orders.size)
@@ -150,9 +167,18 @@ fn AcyclicGraph.find_or_add(edit self, name: Size, end: End) -> Size {
 // Removes the nodes that a refused path added. Otherwise each lane would keep every link that it
 // had been offered.
 fn AcyclicGraph.forget_nodes_from(edit self, count: Size) {
+  proved require count <= @names.size
+  proved require every edge in @graph.edges { edge.from < count and edge.to < count }
+  claim (old self).has_only_more_nodes(self) and @names.size == count
+
   // Spare room only matters if the path was longer than the graph, and then it's cheap to return.
   is_mostly_spare = @names.size > 2 * count
-  for name in @names[count..] { @positions.swap_remove(name) }
+  for position in reverse count..@names.size {
+    invariant are_positions(@positions, @names[..position])
+
+    @positions.swap_remove(@names[position])
+  }
+
   @names.truncate(count)
   @graph.truncate(count)
   if is_mostly_spare {
@@ -170,6 +196,18 @@ pub spec fn AcyclicGraph.rank(self, name: Size) -> Int {
 // Every edge leads to a node of a greater rank.
 pub proof fn ranks_rise(graph: AcyclicGraph) {
   claim every edge in graph.edges { graph.rank(edge.from) < graph.rank(edge.to) }
+}
+
+pub spec fn are_names(names: [Size]) -> Bool {
+  every name in names { name < 1 << 48 }
+}
+
+spec fn AcyclicGraph.has_only_more_nodes(self, other: AcyclicGraph) -> Bool {
+  other.names.is_prefix_of(@names)
+    and @edges == other.edges
+    and @graph.edges == other.graph.edges
+    and @is_accepted.size == other.is_accepted.size
+    and @allowance == other.allowance
 }
 
 spec fn are_positions(positions: Map<Size, Size>, names: [Size]) -> Bool {
@@ -214,4 +252,35 @@ proof fn cycle_has_names(named: [Edge], placed: [Edge], names: [Size]) {
   claim if has_cycle(placed) { has_cycle(named) }
 
   cycle_carries_over(placed, named, position => names.get(position) else 0)
+}
+
+// The way back and the path between its ends make a cycle.
+proof fn way_back_is_cycle(graph: AcyclicGraph, path: [Size]) {
+  require are_names(path), has_way_back(path, graph.positions, graph.graph.edges)
+
+  spec all = graph.edges + edges_of(path)
+
+  claim has_cycle(all)
+
+  prove are_small(all)
+  prove every j in 0..path.size {
+    every i in 0..j {
+      if graph.positions.get(path[j]) is some(later)
+          and graph.positions.get(path[i]) is some(earlier)
+          and reaches(graph.graph.edges, later, earlier) {
+        has_cycle(all)
+      }
+    }
+  } by {
+    reach_carries_over(
+      graph.graph.edges,
+      all,
+      position => graph.names.get(position) else 0,
+      graph.positions[path[j]],
+      graph.positions[path[i]],
+    )
+    reaches_along(all, path, i, j - 1)
+    reaches_through(all, path[j], path[i], path[j - 1])
+    way_back_closes_cycle(all, Edge { from: path[j - 1], to: path[j] })
+  }
 }

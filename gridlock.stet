@@ -27,5 +27,5 @@ part proofs/hop_laws
 part proofs/table_routes
 part proofs/table_lanes
 
-import ./acyclic { AcyclicGraph, ranks_rise }
+import ./acyclic { AcyclicGraph, are_names, ranks_rise }
 import ./edges { Edge, edges_of, has_cycle, is_cycle_of, simple_path_has_no_cycle }

@@ -15,12 +15,12 @@ fn chains(count: Size) -> (OrderedGraph, Map<Size, Size>) {
 test "a landmark shows a way back through itself, between any two nodes of a path" {
   (graph, positions) = chains(2)
   var landmarks = Landmarks()
-  expect not landmarks.show_way_back([2, 0], positions)
+  expect not landmarks.show_way_back([2, 0], positions, graph.edges)
   landmarks.learn_from(Meeting { node: 1, effort: 0 }, graph, size: 0)
-  expect landmarks.show_way_back([2, 0], positions)
-  expect landmarks.show_way_back([3, 1, 99, 4, 0], positions)
-  expect not landmarks.show_way_back([0, 1, 2], positions)
-  expect not landmarks.show_way_back([5, 3], positions)
+  expect landmarks.show_way_back([2, 0], positions, graph.edges)
+  expect landmarks.show_way_back([3, 1, 99, 4, 0], positions, graph.edges)
+  expect not landmarks.show_way_back([0, 1, 2], positions, graph.edges)
+  expect not landmarks.show_way_back([5, 3], positions, graph.edges)
 }
 
 test "the 65th landmark replaces the first, and isn't mistaken for it" {
@@ -32,7 +32,8 @@ test "the 65th landmark replaces the first, and isn't mistaken for it" {
 
   for i in 0..65 {
     for j in 0..65 {
-      expect landmarks.show_way_back([3 * i + 2, 3 * j], positions) == (0 < i and i == j)
+      expect landmarks.show_way_back([3 * i + 2, 3 * j], positions, graph.edges)
+        == (0 < i and i == j)
     }
   }
 }
@@ -42,7 +43,7 @@ test "a landmark is only added once searches have paid for the last" {
   var landmarks = Landmarks()
   landmarks.learn_from(Meeting { node: 1, effort: 0 }, graph, size: 10)
   landmarks.learn_from(Meeting { node: 4, effort: 9 }, graph, size: 10)
-  expect not landmarks.show_way_back([5, 3], positions)
+  expect not landmarks.show_way_back([5, 3], positions, graph.edges)
   landmarks.learn_from(Meeting { node: 4, effort: 1 }, graph, size: 10)
-  expect landmarks.show_way_back([5, 3], positions)
+  expect landmarks.show_way_back([5, 3], positions, graph.edges)
 }

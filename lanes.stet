@@ -99,7 +99,7 @@ fn choose_lane(
   lane_count: Size,
   edit graphs: List<AcyclicGraph>,
 ) -> Size fails RepeatedLink | OutOfLanes {
-  proved require graphs.size <= lane_count
+  proved require graphs.size <= lane_count and are_names(links_of(route))
   claim graphs.size <= min(lane_count, old graphs.size + 1)
   claim if succeeds { are_full(result, links_of(route), old graphs) }
   claim if fails { not route.channels.is_empty() }
@@ -130,6 +130,7 @@ fn choose_lane(
 
 // Adds a route's waits to the first lane's graph that will take them, and returns that lane.
 fn first_fit(links: [Size], edit graphs: List<AcyclicGraph>) -> Size? {
+  proved require are_names(links)
   claim graphs.size == old graphs.size
   claim are_full(result else graphs.size, links, old graphs)
   claim if result is some(lane) {

@@ -9,7 +9,10 @@ part search
 part proofs/ordered
 part proofs/search
 
-import ./edges { Edge, has_cycle }
+import ./edges {
+  Edge, are_small, has_cycle, reach_carries_over, reaches, reaches_by_edge, reaches_itself,
+  reaches_through, way_back_closes_cycle,
+}
 
 const order_limit = 1 << 61
 
@@ -159,12 +162,26 @@ fn OrderedGraph.make_room_for(edit self, edge: Edge) -> Meeting? {
   }
 
   if @orders[edge.from] < @orders[edge.to] { return none }
-  if edge.from == edge.to { return Meeting { node: edge.to, effort: 0 } }
+  proof reaches_itself(@edges, edge.from)
+  proof reaches_itself(@edges, edge.to)
+  if edge.from == edge.to {
+    proof meeting_closes_cycle(edge, edge.to, @edges)
+    return Meeting { node: edge.to, effort: 0 }
+  }
 
+  proof lists_have_edges(self)
   @ahead.find(edge.to, @orders)
   @behind.find(edge.from, @orders)
-  met_at = search_both_ways(edit @ahead, edit @behind, @successors, @predecessors, @orders)
-  if met_at is none { move_apart(edge, @ahead, @behind, edit @orders) }
+  met_at = search_both_ways(
+    edit @ahead,
+    edit @behind,
+    @successors,
+    @predecessors,
+    @orders,
+    proof_only(edge),
+    @edges,
+  )
+  if met_at is none { move_apart(edge, @ahead, @behind, edit @orders, @edges) }
   effort = @ahead.found_count() + @behind.found_count()
   @ahead.reset()
   @behind.reset()
@@ -179,8 +196,26 @@ fn search_both_ways(
   successors: [List<Size>],
   predecessors: [List<Size>],
   orders: [Order],
+  edge: ProofOnly<Edge>,
+  edges: ProofOnly<List<Edge>>,
 ) -> Size? {
+  proved require successors.size == predecessors.size == orders.size
+    and is_topological(orders, edges)
+  proved require has_edges(successors, edges, :forward)
+    and has_edges(predecessors, edges, :backward)
+  proved require are_under_way(ahead, behind, edge, orders, edges)
+  claim ahead.is_tidy() and ahead.direction is :forward and ahead.is_found.size == orders.size
+  claim behind.is_tidy() and behind.direction is :backward and behind.is_found.size == orders.size
+  claim if result is none {
+    are_under_way(ahead, behind, edge, orders, edges) and have_room(ahead, behind)
+  } else {
+    has_cycle(edges + [edge])
+  }
+
   while not (ahead.waiting.is_empty() and behind.waiting.is_empty()) {
+    invariant are_under_way(ahead, behind, edge, orders, edges)
+    decreases (1 << 49) - ahead.visited.size - behind.visited.size
+
     // The more nodes have to move, the wider their gaps have to be. So a crowded stretch of the
     // order is spread out well, and doesn't need it again soon.
     if ahead.frontier() + behind.frontier() > 0
@@ -191,12 +226,15 @@ fn search_both_ways(
     is_turn_ahead = behind.waiting.is_empty()
       or (ahead.visited.size <= behind.visited.size and not ahead.waiting.is_empty())
     met_at = if is_turn_ahead {
-      ahead.visit_next(successors, orders, behind.is_found)
+      ahead.visit_next(successors, orders, behind.is_found, proof_only(edge.to), edges)
     } else {
-      behind.visit_next(predecessors, orders, ahead.is_found)
+      behind.visit_next(predecessors, orders, ahead.is_found, proof_only(edge.from), edges)
     }
 
-    if met_at is not none { return met_at }
+    if met_at is some(node) {
+      proof meeting_closes_cycle(edge, node, edges)
+      return node
+    }
   }
 
   none
@@ -208,11 +246,21 @@ fn widest_gap(ahead: Search, behind: Search) -> Int {
 }
 
 // Moves the nodes that each search has visited to its own side of a point between the frontiers.
-fn move_apart(edge: Edge, ahead: Search, behind: Search, edit orders: List<Order>) {
+fn move_apart(
+  edge: Edge,
+  ahead: Search,
+  behind: Search,
+  edit orders: List<Order>,
+  edges: ProofOnly<List<Edge>>,
+) {
+  proved require is_topological(orders, edges) and are_under_way(ahead, behind, edge, orders, edges)
+  proved require have_room(ahead, behind)
+  claim orders.size == old orders.size and is_topological(orders, edges + [edge])
+
   gap = min(widest_gap(ahead, behind), spacing)
   lowest = gap * (behind.visited.size + 1) - behind.frontier()
   highest = ahead.frontier() - gap * (ahead.visited.size + 1)
   point = ((orders[edge.from] + orders[edge.to]) / 2).clamp(lowest, highest)
-  ahead.move_past(point, gap, edit orders)
-  behind.move_past(-point, gap, edit orders)
+  ahead.move_past(point, gap, edit orders, edges)
+  behind.move_past(-point, gap, edit orders, edges)
 }

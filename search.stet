@@ -2,7 +2,7 @@
 
 part of ordered
 
-type Direction = forward | backward
+pub type Direction = forward | backward
 
 // A node's height is its order for a forward search, and the opposite for a backward one. So either
 // search only ever climbs. The same call turns a height back into an order.
@@ -24,8 +24,38 @@ type Search {
 }
 
 fn Search.find(edit self, node: Size, orders: [Order]) {
+  proved require @is_tidy() and @is_sorted(orders) and node < orders.size and not @is_found[node]
+  proved require every other in @visited {
+    @direction.height(orders[other]) <= @direction.height(orders[node])
+  }
+
+  claim @direction == old @direction and @visited == old @visited
+  claim @is_found == (old @is_found).with_item_at(node, true)
+  claim @is_tidy()
+  claim @is_sorted(orders)
+
+  spec before = @waiting.items()
+  stop = Stop { height: @direction.height(orders[node]), node }
   @is_found[node] = true
-  @waiting.push(Stop { height: @direction.height(orders[node]), node }, is_lower)
+  @waiting.push(stop, is_lower)
+  proof permutation_distinct(@waiting.items(), before + [stop], each => each.node)
+  proof permutation_has_same_items(@waiting.items(), before + [stop])
+}
+
+// Marks the lowest node that's waiting as visited, and returns it.
+fn Search.take_lowest(edit self, orders: [Order]) -> Size {
+  proved require @is_tidy() and @is_sorted(orders) and not @waiting.is_empty()
+  claim @direction == old @direction and @is_found == old @is_found
+  claim @visited == old @visited + [result]
+  claim @is_tidy()
+  claim @is_sorted(orders)
+
+  spec before = @waiting.items()
+  stop = @waiting.pop(is_lower) else panic("a node is waiting")
+  proof permutation_distinct(@waiting.items() + [stop], before, each => each.node)
+  proof permutation_has_same_items(@waiting.items() + [stop], before)
+  @visited.push(stop.node)
+  stop.node
 }
 
 fn Search.found_count(self) -> Int { @visited.size + @waiting.size }
@@ -40,10 +70,30 @@ fn Search.visit_next(
   neighbors: [List<Size>],
   orders: [Order],
   is_found_by_other: [Bool],
+  start: ProofOnly<Size>,
+  edges: ProofOnly<List<Edge>>,
 ) -> Size? {
-  stop = @waiting.pop(is_lower) else panic("a node is waiting")
-  @visited.push(stop.node)
-  for next in neighbors[stop.node] {
+  proved require is_topological(orders, edges) and neighbors.size == orders.size
+  proved require has_edges(neighbors, edges, @direction) and not @waiting.is_empty()
+  proved require @is_under_way(start, orders, edges) and are_apart(@is_found, is_found_by_other)
+  claim @direction == old @direction and @visited.size == old @visited.size + 1
+  claim @is_tidy() and are_apart(@is_found, is_found_by_other)
+  claim match result {
+    some(node) => is_found_by_other.get(node) == true and @direction.leads(edges, start, node)
+    none => @is_under_way(start, orders, edges)
+  }
+
+  node = @take_lowest(orders)
+  spec visited = @visited
+  for at, next in neighbors[node] {
+    invariant @direction == old @direction and @visited == visited
+    invariant @is_tidy()
+    invariant @is_sorted(orders)
+    invariant are_apart(@is_found, is_found_by_other) and @is_led_from(start, edges)
+    invariant every other, was_found in old @is_found { not was_found or @is_found[other] }
+    invariant every i in 0..at { @is_found.get(neighbors[node][i]) == true }
+
+    proof leads_on(@direction, edges, start, node, next)
     if @is_found[next] { continue }
     if is_found_by_other[next] { return next }
     @find(next, orders)
@@ -52,19 +102,72 @@ fn Search.visit_next(
   none
 }
 
-// Raises the visited nodes above this height, keeping their order. None is ever lowered, since the
-// search hasn't seen what else leads to it.
-fn Search.move_past(self, start: Int, gap: Int, edit orders: List<Order>) {
-  var height = start
-  for node in @visited {
+// Raises the visited nodes above the height `floor`, keeping their order. None is ever lowered,
+// since the search hasn't seen what else leads to it.
+fn Search.move_past(
+  self,
+  floor: Int,
+  gap: Int,
+  edit orders: List<Order>,
+  edges: ProofOnly<List<Edge>>,
+) {
+  proved require @is_tidy() and @is_sorted(orders) and @is_closed(edges)
+  proved require is_topological(orders, edges)
+  proved require gap > 0 and -order_limit <= floor and floor + gap * @visited.size < @frontier()
+  claim orders.size == old orders.size and is_topological(orders, edges)
+  claim every node, is_found in @is_found {
+    if is_found {
+      @direction.height(orders[node]) > floor
+    } else {
+      orders[node] == (old orders)[node]
+    }
+  }
+
+  proof frontier_is_lowest(self)
+  spec before = orders
+  var height = floor
+  for at, node in @visited {
+    invariant orders.size == before.size and height == floor + gap * at and floor <= height
+    invariant every other in 0..orders.size {
+      orders[other] == before[other] or any i in 0..at { @visited[i] == other }
+    }
+
+    invariant every i in 0..at {
+      @direction.is_raised(before[@visited[i]], orders[@visited[i]], floor, height)
+    }
+
+    invariant @keeps_order(at, before, orders)
+
+    prove height + gap <= floor + gap * @visited.size
     height += gap
     orders[node] = @direction.height(max(height, @direction.height(orders[node])))
   }
+
+  proof order_is_mended(self, floor, height, before, orders, edges)
 }
 
 fn Search.reset(edit self) {
-  for node in @visited { @is_found[node] = false }
-  for stop in @waiting.unordered() { @is_found[stop.node] = false }
+  proved require @is_tidy()
+  claim @is_idle(old @direction, old @is_found.size)
+
+  for at, node in @visited {
+    invariant @is_found.size == old @is_found.size
+    invariant every other, is_found in @is_found {
+      not is_found or (any i in at..@visited.size { @visited[i] == other }) or @is_waiting(other)
+    }
+
+    @is_found[node] = false
+  }
+
+  for at, stop in @waiting.unordered() {
+    invariant @is_found.size == old @is_found.size
+    invariant every other, is_found in @is_found {
+      not is_found or any i in at..@waiting.size { @waiting.items()[i].node == other }
+    }
+
+    @is_found[stop.node] = false
+  }
+
   @visited.clear()
   @waiting.clear()
 }
