@@ -140,7 +140,6 @@ fn AcyclicGraph.place_edges(edit self, edges: [Edge]) -> List<Edge> {
   var placed = List<Edge>()
   for at, edge in edges {
     invariant @has_only_more_nodes(old self) and placed.size == at
-    invariant @names.size <= old @names.size + 2 * at
 
     from = @find_or_add(edge.from, :first)
     to = @find_or_add(edge.to, :last)
@@ -262,7 +261,6 @@ proof fn way_back_is_cycle(graph: AcyclicGraph, path: [Size]) {
 
   claim has_cycle(all)
 
-  prove are_small(all)
   prove every j in 0..path.size {
     every i in 0..j {
       if graph.positions.get(path[j]) is some(later)

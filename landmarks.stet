@@ -6,7 +6,7 @@
 part proofs/landmarks
 
 import ./edges { Edge, reach_carries_over, reaches, reaches_itself, reaches_through }
-import ./ordered { Direction, Meeting, OrderedGraph, has_edges, leads_on, lists_have_edges }
+import ./ordered { Direction, Meeting, OrderedGraph, has_edges, leads_on }
 
 // Each landmark has one bit of a word.
 type Slot = Int where 0 <= it < 64
@@ -50,7 +50,6 @@ pub fn Landmarks.show_way_back(
     node = positions.get(name) else continue
     if node >= @ahead.size { continue }
     if (@ahead[node] & behind_earlier) != 0 {
-      proof share_a_bit(@ahead[node], behind_earlier)
       prove every slot in 0..64 {
         if has_bit(@ahead[node], slot) and has_bit(behind_earlier, slot) {
           reaches_any(node, path[..at], positions, edges)
@@ -62,7 +61,6 @@ pub fn Landmarks.show_way_back(
       return true
     }
 
-    proof bits_of_union(behind_earlier, @behind[node])
     behind_earlier |= @behind[node]
   }
 
@@ -77,7 +75,6 @@ pub fn Landmarks.learn_from(edit self, meeting: Meeting, graph: OrderedGraph, si
 
   @debt = max(@debt - meeting.effort, 0)
   if @debt > 0 or meeting.node >= graph.orders.size { return }
-  proof lists_have_edges(graph)
   mark_from(
     meeting.node,
     @next_slot,
@@ -122,13 +119,7 @@ fn mark_from(
 
   is_found = find_all(start, neighbors, direction, edges)
   marks.grow_to(neighbors.size, 0)
-  spec before = marks
   for node in 0..marks.size {
-    invariant marks.size == before.size and every i in node..marks.size { marks[i] == before[i] }
-    invariant every i in 0..node {
-      marks[i] == with_bit(before[i], slot, is_found.get(i) == true)
-    }
-
     marks[node] = with_bit(marks[node], slot, is_found.get(node) == true)
   }
 }
@@ -147,8 +138,6 @@ fn find_all(
   var is_found = List.filled(neighbors.size, false), waiting: List<Size> = [start]
   is_found[start] = true
   while not waiting.is_empty() {
-    invariant is_found.size == neighbors.size
-      and every node in waiting { is_found.get(node) == true }
     invariant every node, mark in is_found { not mark or direction.leads(edges, start, node) }
     decreases waiting.size + is_found.count(mark => not mark)
 
@@ -157,7 +146,6 @@ fn find_all(
     for next in neighbors[node] {
       invariant is_found.size == neighbors.size
         and every other in waiting { is_found.get(other) == true }
-      invariant every other, mark in is_found { not mark or direction.leads(edges, start, other) }
       invariant waiting.size + is_found.count(mark => not mark) == left
 
       proof leads_on(direction, edges, start, node, next)

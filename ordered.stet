@@ -164,12 +164,8 @@ fn OrderedGraph.make_room_for(edit self, edge: Edge) -> Meeting? {
   if @orders[edge.from] < @orders[edge.to] { return none }
   proof reaches_itself(@edges, edge.from)
   proof reaches_itself(@edges, edge.to)
-  if edge.from == edge.to {
-    proof meeting_closes_cycle(edge, edge.to, @edges)
-    return Meeting { node: edge.to, effort: 0 }
-  }
+  if edge.from == edge.to { return Meeting { node: edge.to, effort: 0 } }
 
-  proof lists_have_edges(self)
   @ahead.find(edge.to, @orders)
   @behind.find(edge.from, @orders)
   met_at = search_both_ways(
@@ -213,11 +209,11 @@ fn search_both_ways(
   }
 
   while not (ahead.waiting.is_empty() and behind.waiting.is_empty()) {
-    invariant are_under_way(ahead, behind, edge, orders, edges)
     decreases (1 << 49) - ahead.visited.size - behind.visited.size
 
-    // The more nodes have to move, the wider their gaps have to be. So a crowded stretch of the
-    // order is spread out well, and doesn't need it again soon.
+    // The frontiers are heights, so their sum is the room between them in the order. The more nodes
+    // have to move, the wider their gaps have to be. So a crowded stretch of the order is spread
+    // out well, and doesn't need it again soon.
     if ahead.frontier() + behind.frontier() > 0
         and widest_gap(ahead, behind) > ahead.visited.size + behind.visited.size {
       return none

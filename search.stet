@@ -34,12 +34,9 @@ fn Search.find(edit self, node: Size, orders: [Order]) {
   claim @is_tidy()
   claim @is_sorted(orders)
 
-  spec before = @waiting.items()
   stop = Stop { height: @direction.height(orders[node]), node }
   @is_found[node] = true
   @waiting.push(stop, is_lower)
-  proof permutation_distinct(@waiting.items(), before + [stop], each => each.node)
-  proof permutation_has_same_items(@waiting.items(), before + [stop])
 }
 
 // Marks the lowest node that's waiting as visited, and returns it.
@@ -50,10 +47,7 @@ fn Search.take_lowest(edit self, orders: [Order]) -> Size {
   claim @is_tidy()
   claim @is_sorted(orders)
 
-  spec before = @waiting.items()
   stop = @waiting.pop(is_lower) else panic("a node is waiting")
-  proof permutation_distinct(@waiting.items() + [stop], before, each => each.node)
-  proof permutation_has_same_items(@waiting.items() + [stop], before)
   @visited.push(stop.node)
   stop.node
 }
@@ -84,11 +78,7 @@ fn Search.visit_next(
   }
 
   node = @take_lowest(orders)
-  spec visited = @visited
   for at, next in neighbors[node] {
-    invariant @direction == old @direction and @visited == visited
-    invariant @is_tidy()
-    invariant @is_sorted(orders)
     invariant are_apart(@is_found, is_found_by_other) and @is_led_from(start, edges)
     invariant every other, was_found in old @is_found { not was_found or @is_found[other] }
     invariant every i in 0..at { @is_found.get(neighbors[node][i]) == true }
@@ -123,7 +113,6 @@ fn Search.move_past(
     }
   }
 
-  proof frontier_is_lowest(self)
   spec before = orders
   var height = floor
   for at, node in @visited {
@@ -138,7 +127,6 @@ fn Search.move_past(
 
     invariant @keeps_order(at, before, orders)
 
-    prove height + gap <= floor + gap * @visited.size
     height += gap
     orders[node] = @direction.height(max(height, @direction.height(orders[node])))
   }
@@ -151,7 +139,6 @@ fn Search.reset(edit self) {
   claim @is_idle(old @direction, old @is_found.size)
 
   for at, node in @visited {
-    invariant @is_found.size == old @is_found.size
     invariant every other, is_found in @is_found {
       not is_found or (any i in at..@visited.size { @visited[i] == other }) or @is_waiting(other)
     }
@@ -159,15 +146,7 @@ fn Search.reset(edit self) {
     @is_found[node] = false
   }
 
-  for at, stop in @waiting.unordered() {
-    invariant @is_found.size == old @is_found.size
-    invariant every other, is_found in @is_found {
-      not is_found or any i in at..@waiting.size { @waiting.items()[i].node == other }
-    }
-
-    @is_found[stop.node] = false
-  }
-
+  for stop in @waiting.unordered() { @is_found[stop.node] = false }
   @visited.clear()
   @waiting.clear()
 }

@@ -6,6 +6,7 @@ pub proof fn landmarks_stay_true(landmarks: Landmarks, edges: [Edge], more: [Edg
   require landmarks.are_true_of(edges)
   claim landmarks.are_true_of(edges + more)
 
+  // More edges never take a way away.
   prove every start: Size {
     every end: Size {
       if reaches(edges, start, end) { reaches(edges + more, start, end) }
@@ -30,15 +31,4 @@ proof fn reaches_any_through(
   } by {
     reaches_through(edges, start, middle, end)
   }
-}
-
-proof fn share_a_bit(a: u64, b: u64) {
-  require (a & b) != 0
-  claim any slot in 0..64 { has_bit(a, slot) and has_bit(b, slot) } by bits
-}
-
-proof fn bits_of_union(a: u64, b: u64) {
-  claim every slot in 0..64 {
-    has_bit(a | b, slot) == (has_bit(a, slot) or has_bit(b, slot))
-  } by bits
 }

@@ -1,4 +1,4 @@
-// Relates an OrderedGraph's lists of neighbors to its edges.
+// Relates an OrderedGraph's lists of neighbors to its edges, and its two searches to a cycle.
 
 part of ordered
 
@@ -61,17 +61,13 @@ pub spec fn has_edges(neighbors: [List<Size>], edges: [Edge], direction: Directi
     }
 }
 
-pub proof fn lists_have_edges(graph: OrderedGraph) {
-  claim graph.successors.size == graph.predecessors.size == graph.orders.size
-  claim has_edges(graph.successors, graph.edges, :forward)
-  claim has_edges(graph.predecessors, graph.edges, :backward)
-}
-
 pub proof fn leads_on(direction: Direction, edges: [Edge], start: Size, node: Size, next: Size) {
   require direction.leads(edges, start, node), edges.has(direction.edge(node, next))
   claim direction.leads(edges, start, next)
 
   reaches_by_edge(edges, direction.edge(node, next))
+
+  // The edge goes on the end of a forward walk, and on the start of a backward one.
   if direction is :forward {
     reaches_through(edges, start, node, next)
   } else {
@@ -84,6 +80,8 @@ proof fn meeting_closes_cycle(edge: Edge, node: Size, edges: [Edge]) {
   claim has_cycle(edges + [edge])
 
   reaches_through(edges, edge.to, node, edge.from)
+
+  // The way back is still there once the edge has been added.
   reach_carries_over(edges, edges + [edge], each => each, edge.to, edge.from)
   way_back_closes_cycle(edges + [edge], edge)
 }

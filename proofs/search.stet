@@ -67,25 +67,6 @@ spec fn are_apart(a: [Bool], b: [Bool]) -> Bool {
   a.size == b.size and every node in 0..a.size { not (a[node] and b[node]) }
 }
 
-proof fn frontier_is_lowest(search: Search) {
-  require is_heap(search.waiting.items(), is_lower)
-  claim every stop in search.waiting.items() { search.frontier() <= stop.height }
-
-  prove every i in 0..search.waiting.size {
-    search.waiting.items()[0].height <= search.waiting.items()[i].height
-  } by {
-    root_is_lowest(search.waiting.items(), i)
-  }
-}
-
-proof fn root_is_lowest(stops: [Stop], i: Int) {
-  require is_heap(stops, is_lower), 0 <= i < stops.size
-  claim stops[0].height <= stops[i].height
-  decreases i
-
-  if i > 0 { root_is_lowest(stops, (i - 1) / 2) }
-}
-
 // The node is now above the floor. If it moved at all, it went up, but not past the ceiling.
 spec fn Direction.is_raised(self, before: Order, after: Order, floor: Int, ceiling: Int) -> Bool {
   floor < @height(after) and (after == before or @height(before) < @height(after) <= ceiling)
@@ -125,18 +106,4 @@ proof fn order_is_mended(
 
   require search.keeps_order(search.visited.size, before, after)
   claim is_topological(after, edges)
-
-  prove every edge in edges { after[edge.from] < after[edge.to] } by {
-    near = search.direction.near_end(edge)
-    far = search.direction.far_end(edge)
-    prove search.direction.height(before[near]) < search.direction.height(before[far])
-    if search.visited.has(near) {
-      if search.visited.has(far) {
-        prove search.direction.height(after[near]) < search.direction.height(after[far])
-      } else {
-        prove search.is_waiting(far)
-        prove search.direction.height(after[near]) < search.direction.height(after[far])
-      }
-    }
-  }
 }
