@@ -1,5 +1,5 @@
 // Runs and times each job on the million routes of two networks of 1,024 nodes, and rebuilds the
-// table of a third.
+// tables of two more.
 
 import gridlock {
   Channel, Entry, LaneCount, Network, NoLaneForEntry, NoLaneForRoute, Route, UpDown, two_way,
@@ -158,8 +158,33 @@ fn run_spines() {
   }
 }
 
+// A node of the ring that can get there by only descending goes round, and not through the hub.
+fn run_wheel() {
+  spokes = List<(Size, Size)>.filled_by(1023, i => (0, i + 1))
+  rim = List<(Size, Size)>.filled_by(1023, i => (i + 1, (i + 1) % 1023 + 1))
+  up_down = UpDown(Network(1024, two_way(spokes + rim)), root: 0)
+  Console.print("a hub and a ring")
+  var start = Clock.monotonic(), longest = 0, total = 0
+
+  table = up_down.forwarding_table()
+  for _, entries in table.keys().group_by(entry => entry.destination) {
+    for journey in up_down.network.follow(Map.of(entries, entry => (entry, table[entry]))) {
+      longest = max(longest, journey.channels.size)
+      total += journey.channels.size
+    }
+  }
+
+  lap(edit start, "measured the table's journeys")
+  if longest != 1021
+      or (total + table.size / 2) / table.size != 171
+      or up_down.routes().any(route => route.channels.size > 2) {
+    fail Wrong { job: "long journeys" }
+  }
+}
+
 fn main() {
   run("torus", torus(32), 3, 3)
   run("irregular", irregular(1024), 19, 5)
   run_spines()
+  run_wheel()
 }

@@ -95,6 +95,40 @@ test "four spines carry 60 each of the journeys among 16 leaves, if the root is 
   }
 }
 
+// Each of 8 pods has 4 edge switches and 4 middle ones, and middle switch m leads to the 4 core
+// switches from 64 + 4m. Returns the journeys between pods that each core switch carries.
+fn core_loads(core_listed: fn(Size, Size) -> Size) -> List<Int> {
+  var pairs = List<(Size, Size)>()
+  for p in 0..8 {
+    for e in 0..4 {
+      for m in 0..4 { pairs.push((4 * p + e, 32 + 4 * p + m)) }
+    }
+  }
+
+  for p in 0..8 {
+    for m in 0..4 {
+      for c in 0..4 { pairs.push((32 + 4 * p + m, 64 + 4 * m + core_listed(p, c))) }
+    }
+  }
+
+  network = Network(80, two_way(pairs))
+  var loads = List.filled(16, 0)
+  for route in network.follow(UpDown(network, 0).forwarding_table()) {
+    if route.from >= 32 or route.to >= 32 or route.from / 4 == route.to / 4 { continue }
+    for channel in route.channels {
+      node = network.links[channel.link].to
+      if node >= 64 { loads[node - 64] += 1 }
+    }
+  }
+
+  loads
+}
+
+test "a fat tree uses 4 of its 16 core switches, unless each pod lists them from another start" {
+  expect core_loads((_, c) => c) == List.filled_by(16, core => if core % 5 == 0 { 224 } else { 0 })
+  expect core_loads((p, c) => (c + p) % 4) == List.filled(16, 56)
+}
+
 test "a packet isn't sent down to a node that has to climb, which would jam this ring" {
   // For node 3, node 1 has the choices 1 and 4. Link 4 descends to node 2, which is below node 3.
   network = Network(4, two_way([(0, 1), (2, 3), (1, 2), (3, 0)]))
