@@ -1,7 +1,7 @@
 # Notes
 
 ## Open questions
-- **Should a link that would make a packet descend and then climb count as a choice?** The ticket on sharing traffic counts it, but taking it breaks rule 4: with the pairs 0-1, 2-3, 1-2 and 3-0 and root 0, node 1 would send destination 3 down to node 2 and up again, and the table would jam. So rule 4 wins, on just those entries. Such a link still counts toward k, and an entry that lands on one picks again among its other choices, by the destination mod their number. Not counting it at all would be simpler and can share more evenly, but would also change entries for which the ticket's answer is safe.
+None.
 
 ## Rules that must always hold
 1. If my routes are declared safe, no channels wait on each other in a circle, so my packets can't jam.
@@ -13,6 +13,8 @@
 7. If a call refuses my network, routes, table or lane counts, the reason that it gives is true.
 8. When lanes are assigned hop by hop, routes or a table that are already safe within my lanes are never refused or altered.
 9. Sharing traffic never changes how many hops my packet takes through the rebuilt table, or an entry that has only one choice.
+10. Each of my routes, hops and entries gets just the lane that README.md's rule gives it, and a refusal has the reason that the rule gives, however the search is sped up.
+11. Assigning lanes takes memory in proportion to my links and my routes or entries, however many lanes they need.
 
 ## Other rules
 - Several links may join the same two nodes, and a link may lead from a node to itself. `route` takes the first link between two nodes.

@@ -43,19 +43,29 @@ demo/main.stet is a longer example.
 ## Which cure to choose
 - **A lane for each hop** (`assign_hop_lanes` or `assign_table_lanes`) is the one to try first if a packet can change lanes at a node. It keeps your paths, needs few lanes, allows for links that differ, and leaves alone what's already safe.
 - **One lane per route** (`assign_lanes`) is for packets that have to keep their lane from end to end. It keeps your paths too, but a large network can take many lanes. It's greedy, and ignores the lanes that routes came with, so it may refuse routes that were already safe.
-- **Rebuilding** (`UpDown`) is for when you have just one lane, or the others run out. It needs two-way links that connect the network. It replaces your paths, so the busiest link can get many times busier. The rebuilt table shares its traffic among equally good links, by the rule below, but the rebuilt routes don't.
+- **Rebuilding** (`UpDown`) is for when you have just one lane, or the others run out. It needs two-way links that connect the network. It replaces your paths, so the busiest link can get many times busier. The rebuilt table shares its traffic among equally good links, by the rule below, but the rebuilt routes don't. The table can still leave switches idle, and its journeys can be far longer than the rebuilt routes.
 
-These are the lanes and times measured for the shortest routes of all pairs of nodes. A network of 1,024 nodes has a million.
+## Time and memory
+These are the lanes and times measured for shortest routes. The grid has 7,500 routes between random nodes, with a million hops in all. The others have a route for each pair of nodes, which for 1,024 nodes is a million.
 
 | Network | One lane per route | A lane for each hop | The same, as a table |
 |-|-|-|-|
-| Irregular, 1,024 nodes | 19 lanes, 5 s | 5 lanes, 0.5 s | 5 lanes, 0.6 s |
-| Torus, 32 by 32 | 3 lanes, 0.3 s | 3 lanes, 0.7 s | 3 lanes, 0.4 s |
+| Irregular, 1,024 nodes | 19 lanes, 1.2 s | 5 lanes, 0.4 s | 5 lanes, 0.5 s |
+| Torus, 32 by 32 | 3 lanes, 0.3 s | 3 lanes, 1 s | 3 lanes, 0.4 s |
+| 32 by 32 switches, each joined to its whole row and column | 2 lanes, 1.5 s | 2 lanes, 2 s | 2 lanes, 2.5 s |
+| The same, with random ties and shuffled entries | 2 lanes, 3 s | 2 lanes, 3.5 s | 2 lanes, 5 s |
+| Hypercube, 1,024 nodes | 22 lanes, 4 s | 6 lanes, 1.4 s | 6 lanes, 1.6 s |
+| Grid, 200 by 200 | 11 lanes, 0.8 s | 9 lanes, 3 s | |
+| The same, with each route's steps shuffled | 18 lanes, 2 s | 14 lanes, 5 s | |
 | One-way ring of 64 | 32 lanes | 2 lanes | |
 
-With one lane too few, the assignment by hop runs out within the same time. Checking or rebuilding a million routes takes about 0.2 s. A route takes 16 bytes a hop, and `assign_table_lanes` never writes a table's routes out.
+Repeated runs differed by up to a half. With one lane too few, the assignment by hop runs out within the same time. Checking or rebuilding a million routes takes 0.1 to 0.4 s. The two-hop routes round a ring of 100,000 nodes take 0.3 s at most, whether they come in order, shuffled or every other one first. A million hops of random walks on 16 nodes take 490 lanes and 1.6 s by hop.
 
-Either kind of lane assignment can take quadratic time where waits form a very long chain. The two-hop routes round a ring of 100,000 nodes take under 0.1 s in order, up to 0.6 s shuffled, and 22 s if every other one comes first. Needing hundreds of lanes is slow too: a million hops of random walks on 16 nodes took 490 lanes and 24 s by hop. Lanes that aren't needed cost nothing.
+Two things are still slow:
+- **Inputs several times as large,** since time grows faster than the number of different waits. Four million hops on a grid of 400 by 400, with shuffled steps, took 32 s by hop and 8 s by route. The five million entries for 48 by 48 switches took 18 s.
+- **Thousands of lanes, with one lane per route,** since each route is tried in every lane below its own. 2,000 tours of 110 hops took 671 lanes and 2 s, but 8,000 took 2,382 lanes and 41 s. Lanes that aren't needed cost nothing.
+
+Assigning lanes takes memory in proportion to the links and the routes or entries, however many lanes they need. That's up to about 450 bytes a hop, and far less where routes share their waits. The 2,000 tours take 90 MB in all. A route itself takes 16 bytes a hop, and `assign_table_lanes` never writes a table's routes out.
 
 ## The calls
 Nodes, links, lanes and routes are numbered from 0. A `Link` goes one way, and a `Channel` is one lane of one link. A `Route` has a source, a destination and a list of channels, and may change lanes as it goes.
@@ -87,12 +97,43 @@ To cure a table of your own, use `assign_table_lanes`. Or give `assign_lanes` al
 ## How the rebuilt table shares its traffic
 A node's **choices** for a destination are its links to any node whose own journey there is exactly one hop shorter. Each of several parallel links is a choice, and a one-way link counts like any other. A node that can get there by only descending does so, so its climbing links aren't choices. List the choices in order of link number, and count them from 0. If there are k, the entry takes choice number (destination mod k).
 
-There's one exception. A choice may descend to a node that would then have to climb, and such a turn can jam. An entry that lands on one leaves out all such choices, and picks in the same way among the rest.
+There's one exception. A choice may descend to a node that would then have to climb, and such a turn can jam. It still counts toward k, but an entry that lands on one leaves out all such choices, and picks in the same way among the rest.
 
 - **The root matters.** With 16 leaves that are each joined to 4 spines, and a leaf as the root, each spine carries 60 of the 240 journeys between leaves. With a spine as the root, it carries them all, since the other spines are below the leaves.
 - **So does the numbering.** The rule doesn't measure load. If a node's traffic is all for even destinations, the second of two choices stays idle.
+- **Most of a fat tree's core can stay idle,** and nothing warns you. In a three-level tree, the edge and the middle switches both pick by the same destination mod k, so each middle switch only ever uses one of its core switches. With 8 pods, and an edge switch as the root, 4 of the 16 core switches carry 224 each of the 896 journeys between pods, and 12 carry none.
 
-The time to build a table grows with the nodes times the links. For the million entries of 1,024 nodes, it's 0.1 s with 4,096 links, 0.4 s with 63,000, 0.7 s with 123,000, and 4 s with a link from every node to every other.
+To cure that, keep the wiring, and have each pod list its links to the core from a different start. For pod `p`, middle switch `m` and `c` from 0 to 3, all 16 then carry 56 each:
+
+| The pairs of middle and core switches, by `p`, `m` and `c` | Core switches in use |
+|-|-|
+| `(32 + 4 * p + m, 64 + 4 * m + c)` | 64, 69, 74 and 79 |
+| `(32 + 4 * p + m, 64 + 4 * m + (c + p) % 4)` | All of 64 to 79 |
+
+The time to build a table grows with the nodes times the links. For the million entries of 1,024 nodes, it's 0.1 s with 4,096 links, 0.5 s with 63,000 and 2 s with 123,000. With a link from every node to every other, it's 6 s if they're listed node by node, and 17 s if they come from `two_way`.
+
+## How long the rebuilt table's journeys are
+**A journey through the table can be hundreds of times as long as the rebuilt route,** because a node that can get there by only descending does so. Join a hub to each of 1,023 nodes, join those in a ring, and take the hub as the root. No rebuilt route has more than 2 hops, but packets that follow the table take 171 on average, and up to 1,021.
+
+To find out for your own network, follow the table and count the hops. Do it for one destination at a time, since all the journeys of that example would take gigabytes.
+```stet
+fn print_longest_trips(up_down: UpDown) {
+  table = up_down.forwarding_table()
+  var longest_journey = 0, longest_route = 0
+  for destination, entries in table.keys().group_by(entry => entry.destination) {
+    for journey in up_down.network.follow(Map.of(entries, entry => (entry, table[entry]))) {
+      longest_journey = max(longest_journey, journey.channels.size)
+    }
+
+    for route in up_down.routes_to(destination) {
+      longest_route = max(longest_route, route.channels.size)
+    }
+  }
+
+  Console.print("up to {longest_journey} hops by the table, and {longest_route} by the routes")
+}
+```
+If the journeys are too long, try another root, or have each packet keep to its own rebuilt route.
 
 ## What's proved
 Checking:
@@ -136,7 +177,7 @@ Rebuilding:
 
 `route`, `follow`, `check`, `describe`, `assign_lanes`, `assign_hop_lanes`, `assign_table_lanes`, `lanes_needed`, `UpDown(…)`, `routes`, `routes_to` and `forwarding_table` always finish, given enough memory, and don't panic, apart from the caller's mistakes below.
 
-The proofs assume the standard library's own claims. They don't cover time or memory. Assigning lanes can take minutes where nodes have dozens of links each, as REVIEWS.md shows.
+The proofs assume the standard library's own claims. They don't cover time or memory.
 
 ## What's checked on every call
 It's a caller's mistake, and panics, to give `route` no nodes, `routes_to` a node that doesn't exist, or `climbs`, `descends` or `bans` a link that doesn't exist.
@@ -148,10 +189,11 @@ It's a caller's mistake, and panics, to give `route` no nodes, `routes_to` a nod
 - That where several entries are bad, `assign_table_lanes` names the same one as `follow`.
 - The order of the forwarding table's entries.
 - That each node's journey in the table, before sharing, is the right one: the shortest that only descends if there is one, and otherwise a climb to the neighbor whose own journey is shortest.
-- How evenly spines share the journeys between leaves.
+- How evenly spines and core switches share journeys, and how long the journeys round a hub are.
 - The text of `describe` and of each failure, and the order of the wait graph's edges.
-- That `check`, `assign_lanes`, `assign_hop_lanes`, `UpDown(…)` and `routes_to` take memory in proportion to the links and the routes, and `assign_table_lanes` to the links and the entries, and that a large number for a node, a lane or a lane count costs none.
+- That `check`, `assign_lanes`, `assign_hop_lanes`, `UpDown(…)` and `routes_to` take memory in proportion to the links and the routes, and `assign_table_lanes` to the links and the entries, however many lanes are needed, and that a large number for a node, a lane or a lane count costs none.
 - That a million routes can be handled, which test/full_size.stet runs.
-- That a project which imports the package can run and prove the example above. test/import.sh does that.
+- That each way of assigning lanes takes at most 20 s for a million hops on a grid, or a million pairs of switches. test/lane_speed.stet runs fixed inputs of that size, test/drawn_speed.stet draws smaller ones of many shapes, and slow/drawn_speed.sh draws them at full size.
+- That a project which imports the package can run and prove the first example above. test/import.sh does that.
 
 Checking, both kinds of lane assignment and rebuilding are also compared with slow models. All but checking are tried on random networks that have one-way links, doubled links and loops.
