@@ -59,10 +59,10 @@ These are the lanes and times measured for shortest routes. The grid has 7,500 r
 | The same, with each route's steps shuffled | 18 lanes, 2 s | 14 lanes, 5 s | |
 | One-way ring of 64 | 32 lanes | 2 lanes | |
 
-Repeated runs differed by up to a half. With one lane too few, the assignment by hop runs out within the same time. Checking or rebuilding a million routes takes 0.1 to 0.4 s. The two-hop routes round a ring of 100,000 nodes take 0.3 s at most, whether they come in order, shuffled or every other one first. A million hops of random walks on 16 nodes take 490 lanes and 1.6 s by hop.
+Repeated runs differed by up to a half. With one lane too few, the assignment by hop runs out within the same time. Checking or rebuilding a million routes takes 0.1 to 0.4 s. The two-hop routes round a ring of 100,000 nodes take up to about 0.3 s, whether they come in order, shuffled or every other one first. A million hops of random walks on 16 nodes take 490 lanes and 1.6 s by hop.
 
 Two things are still slow:
-- **Inputs several times as large,** since time grows faster than the number of different waits. Four million hops on a grid of 400 by 400, with shuffled steps, took 32 s by hop and 8 s by route. The five million entries for 48 by 48 switches took 18 s.
+- **Inputs several times as large,** since time grows faster than the number of different waits. Four million hops on a grid of 400 by 400, with shuffled steps, took 32 s by hop and 8 s by route. The five million entries for 48 by 48 switches took 18 s. A million-entry table for a grid of 100 by 100 took 2 s, but its million long routes, written out, took 8 s by hop and 11 to 16 s by route.
 - **Thousands of lanes, with one lane per route,** since each route is tried in every lane below its own. 2,000 tours of 110 hops took 671 lanes and 2 s, but 8,000 took 2,382 lanes and 41 s. Lanes that aren't needed cost nothing.
 
 Assigning lanes takes memory in proportion to the links and the routes or entries, however many lanes they need. That's up to about 450 bytes a hop, and far less where routes share their waits. The 2,000 tours take 90 MB in all. A route itself takes 16 bytes a hop, and `assign_table_lanes` never writes a table's routes out.
